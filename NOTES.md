@@ -1,0 +1,14 @@
+# Notes
+
+## Open questions
+- How endless is "endless"? Positions are 64-bit floats, which can't stay exact forever. The grid
+  reaches about two billion cells from the origin in every direction, and refuses anything beyond.
+
+## Rules that must always hold
+1. Every cell has exactly four sides and is convex. A nudge that would spoil that is refused.
+2. Adjacent patches agree exactly on their shared corners, whichever was made first.
+3. Stepping across a side and back returns to the same cell.
+4. Every point is in exactly one cell, and every cell is in exactly one patch.
+5. An id that I saved names the same cell, in the same place, whenever I use the same seed and options.
+6. A row leaves each cell by the side opposite the one it came in by.
+7. Artwork fills its cell, and meets the artwork next door without a gap.
