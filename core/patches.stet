@@ -1,0 +1,49 @@
+// Divides the lattice's triangles among hexagonal patches.
+import ./lattice { Direction, Edge }
+
+// The number of triangles along a patch's side. The largest patch fills most of the grid's range.
+pub type Radius = Int where 1 <= it <= 1 << 29
+
+// Patch (0, 0) is centered on the origin. q counts patches to the east-north-east, and r to the
+// north.
+pub data PatchId { q: Int, r: Int }
+
+// The six patches that touch this one, counterclockwise.
+pub fn PatchId.neighbors(self) -> List<PatchId> {
+  Direction.all.map(direction => PatchId { q: @q + direction.dq, r: @r + direction.dr })
+}
+
+// The patch that has the triangle on an edge's left.
+pub fn patch_of(edge: Edge, radius: Radius) -> PatchId {
+  // The triangle's center, in thirds of a step, is never on a border.
+  other = edge.left().direction
+  q = 3 * edge.q + edge.direction.dq + other.dq
+  r = 3 * edge.r + edge.direction.dr + other.dr
+
+  // Three sets of bands, each one radius wide, cut the plane into the sixths of the hexagons.
+  q_band = q.floor_div(3 * radius)
+  r_band = r.floor_div(3 * radius)
+  sum_band = (q + r).floor_div(3 * radius)
+  PatchId { q: (q_band + sum_band + 2).floor_div(3), r: (r_band - q_band + 1).floor_div(3) }
+}
+
+pub fn is_border(edge: Edge, radius: Radius) -> Bool {
+  patch_of(edge, radius) != patch_of(edge.right(), radius)
+}
+
+// Every edge that has one of the patch's triangles on its left, from south to north.
+pub fn edges_in(patch: PatchId, radius: Radius) -> List<Edge> {
+  center_q = radius * (patch.q - patch.r)
+  center_r = radius * (patch.q + 2 * patch.r)
+  var edges = List<Edge>()
+  for r in center_r - radius..=center_r + radius {
+    for q in center_q - radius..=center_q + radius {
+      for direction in Direction.all {
+        edge = Edge { q, r, direction }
+        if patch_of(edge, radius) == patch { edges.push(edge) }
+      }
+    }
+  }
+
+  edges
+}
