@@ -38,3 +38,6 @@ pub fn Edge.reversed(self) -> Edge {
 pub fn Edge.undirected(self) -> Edge {
   if @direction is :east | :north_east | :north_west { self } else { @reversed() }
 }
+
+// Whether steps from this edge are far from overflowing. The grid's range is well inside this.
+pub spec fn Edge.has_headroom(self) -> Bool { @q.abs() < 1 << 40 and @r.abs() < 1 << 40 }
