@@ -1,0 +1,75 @@
+// Splits triangles and merged pairs into four-sided cells, and says which of them touch.
+// Nothing here depends on where the corners are.
+import ./ids {
+  CellId, CornerId, Side, cell_left_of, center_left_of, first_edge, middle_of, start_of,
+}
+import ./lattice { Edge }
+import ./pairing { Pairing, pairs_are_apart }
+import ./patches { PatchId }
+
+pub fn is_cell(pairing: Pairing, cell: CellId) -> Bool { not pairing.removes(first_edge(cell)) }
+
+pub fn cells_in(pairing: Pairing, patch: PatchId) -> List<CellId> {
+  patches.edges_in(patch, pairing.radius).map(cell_left_of).filter(cell => is_cell(pairing, cell))
+}
+
+// The next edge around a vertex that's still there. Two in a row are never removed.
+fn kept_left(pairing: Pairing, edge: Edge) -> Edge {
+  if pairing.removes(edge.left()) { edge.left().left() } else { edge.left() }
+}
+
+fn kept_right(pairing: Pairing, edge: Edge) -> Edge {
+  if pairing.removes(edge.right()) { edge.right().right() } else { edge.right() }
+}
+
+// A cell's corners, counterclockwise from its vertex.
+pub fn corners(pairing: Pairing, cell: CellId) -> [CornerId; 4] {
+  edge = first_edge(cell)
+  if pairing.removes(edge.left()) {
+    [start_of(edge), middle_of(edge), middle_of(edge.left()), middle_of(edge.left().left())]
+  } else {
+    far_edge = edge.reversed().right()
+    center = if pairing.removes(far_edge) { middle_of(far_edge) } else { center_left_of(edge) }
+    [start_of(edge), middle_of(edge), center, middle_of(edge.left())]
+  }
+}
+
+// The same side, as the cell beyond it has it.
+pub fn across(pairing: Pairing, side: Side) -> Side {
+  edge = first_edge(side.cell)
+  match side.index {
+    0 => cell_left_of(kept_right(pairing, edge)).side(3)
+    1 => cell_left_of(kept_right(pairing, edge.reversed())).side(2)
+    2 => cell_left_of(kept_left(pairing, edge).reversed()).side(1)
+    3 => cell_left_of(kept_left(pairing, edge)).side(0)
+  }
+}
+
+pub proof fn crossing_back_returns(pairing: Pairing, side: Side) {
+  require side.cell.q.abs() < 1 << 39, side.cell.r.abs() < 1 << 39
+  require is_cell(pairing, side.cell)
+  claim is_cell(pairing, across(pairing, side).cell)
+  claim across(pairing, side).cell != side.cell
+  claim across(pairing, across(pairing, side)) == side
+
+  edge = first_edge(side.cell)
+  pairs_are_apart(pairing, edge.left())
+  pairs_are_apart(pairing, edge.right().right())
+  pairs_are_apart(pairing, edge.reversed().right().right())
+}
+
+pub proof fn neighbors_share_corners(pairing: Pairing, side: Side) {
+  require side.cell.q.abs() < 1 << 39, side.cell.r.abs() < 1 << 39
+  require is_cell(pairing, side.cell)
+
+  spec beyond = across(pairing, side)
+  spec ours = corners(pairing, side.cell)
+  spec theirs = corners(pairing, beyond.cell)
+  claim ours[side.index] == theirs[(beyond.index + 1) % 4]
+  claim ours[(side.index + 1) % 4] == theirs[beyond.index]
+
+  edge = first_edge(side.cell)
+  pairs_are_apart(pairing, edge.left().reversed())
+  pairs_are_apart(pairing, edge.reversed().right().reversed().right())
+  cases side.index, side.cell.direction
+}
