@@ -1,0 +1,98 @@
+// Exact geometry. Positions are whole numbers of ticks, so that rounding never decides whether a
+// cell is convex, and the grid is as precise far away as it is at the origin.
+import vectors { Vec2, vec2 }
+import ./ids { CornerId, Site }
+
+// An average cell is about one unit across.
+pub const ticks_per_unit = 1 << 20
+
+pub data Spot { x: Int, y: Int }
+
+// A twelfth of a triangle's side, and a sixth of its height. They're in the ratio of 1 to the root
+// of 3, and sized to give the average cell an area of about one unit.
+const column_width = 193_440
+const row_height = 335_048
+
+// Where each site is, in columns and rows from its vertex.
+table offset_of(site: Site) -> (Int, Int) {
+  :vertex              => (0, 0)
+  :east_edge           => (6, 0)
+  :north_east_edge     => (3, 3)
+  :north_west_edge     => (-3, 3)
+  :north_east_triangle => (6, 2)
+  :north_triangle      => (0, 4)
+}
+
+// Where a corner is before any nudge.
+pub fn home(corner: CornerId) -> Spot {
+  (columns, rows) = offset_of(corner.site)
+  Spot {
+    x: (12 * corner.q + 6 * corner.r + columns) * column_width,
+    y: (6 * corner.r + rows) * row_height,
+  }
+}
+
+// Positive if c is to the left of the line from a to b, and 0 if it's on that line.
+fn leftness(a: Spot, b: Spot, c: Spot) -> Int {
+  (b.x - a.x) * (c.y - a.y) - (b.y - a.y) * (c.x - a.x)
+}
+
+pub spec fn turns_left(a: Spot, b: Spot, c: Spot) -> Bool {
+  opaque
+  (b.x - a.x) * (c.y - a.y) > (b.y - a.y) * (c.x - a.x)
+}
+
+// With a strict turn at each corner, no side has vanished and no two sides are in line.
+pub spec fn is_convex(a: Spot, b: Spot, c: Spot, d: Spot) -> Bool {
+  turns_left(a, b, c) and turns_left(b, c, d) and turns_left(c, d, a) and turns_left(d, a, b)
+}
+
+// Where a corner goes to make its cells squarer, or none if one of them would stop being convex.
+// Each cell is given by its other three corners, counterclockwise.
+pub fn nudge(corner: Spot, cells: [[Spot; 3]]) -> Spot? {
+  claim if result is some(moved) {
+    every cell in cells { is_convex(moved, cell[0], cell[1], cell[2]) }
+  }
+
+  moved = toward_squares(corner, cells)
+  if cells.all(cell => stays_convex(moved, cell)) { moved } else { none }
+}
+
+fn stays_convex(a: Spot, others: [Spot; 3]) -> Bool {
+  claim result == is_convex(a, others[0], others[1], others[2])
+
+  [b, c, d] = others
+  leftness(a, b, c) > 0
+    and leftness(b, c, d) > 0
+    and leftness(c, d, a) > 0
+    and leftness(d, a, b) > 0
+}
+
+// Going past the average pull settles the grid in a few rounds, where it would take dozens.
+const overshoot = 1.75
+
+fn toward_squares(corner: Spot, cells: [[Spot; 3]]) -> Spot {
+  var total = vec2(0.0, 0.0)
+  for others in cells { total += pull(corner, others) }
+  step = total * (overshoot / F64(cells.size))
+  Spot { x: corner.x + whole_ticks(step.x), y: corner.y + whole_ticks(step.y) }
+}
+
+// The way from a corner to its place in the unit square that best fits its cell.
+fn pull(corner: Spot, others: [Spot; 3]) -> Vec2<F64> {
+  next = way(corner, others[0])
+  far = way(corner, others[1])
+  previous = way(corner, others[2])
+  center = (next + far + previous) / 4.0
+
+  // This averages the two diagonals, after a quarter turn of one. In a convex cell they can't
+  // cancel.
+  diagonal = far + (next - previous).perpendicular()
+  center - diagonal * (F64(ticks_per_unit) / (2.0 * diagonal.length_squared()).sqrt())
+}
+
+fn way(from: Spot, to: Spot) -> Vec2<F64> { vec2(F64(to.x - from.x), F64(to.y - from.y)) }
+
+fn whole_ticks(distance: F64) -> Int {
+  distance.round().to_int() else panic("a corner has cells, and they're convex")
+}

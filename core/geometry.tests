@@ -1,0 +1,28 @@
+fn at(x: F64, y: F64) -> Spot {
+  Spot { x: whole_ticks(x * F64(ticks_per_unit)), y: whole_ticks(y * F64(ticks_per_unit)) }
+}
+
+const square = [at(1.0, 0.0), at(1.0, 1.0), at(0.0, 1.0)]
+
+test "a corner of a unit square stays where it is" {
+  expect nudge(at(0.0, 0.0), [square]) == at(0.0, 0.0)
+}
+
+test "a corner that's out of place ends up much nearer to it" {
+  x = each(-0.3, 0.0, 0.3)
+  moved = nudge(at(x, 0.3), [square]) else panic("the nudge is safe")
+  expect way(at(0.0, 0.0), moved).length() < way(at(0.0, 0.0), at(x, 0.3)).length() / 2.0
+}
+
+test "a nudge that would make a cell concave is refused" {
+  // The large cells pull the corner north-east, through the far side of the shallow one.
+  large = [at(2.0, 0.0), at(2.0, 2.0), at(0.0, 2.0)]
+  shallow = [at(0.75, -0.65), at(0.6, 0.6), at(-0.65, 0.75)]
+  expect nudge(at(0.0, 0.0), [large, large]) is not none
+  expect nudge(at(0.0, 0.0), [large, large, shallow]) is none
+}
+
+test "a straight corner doesn't count as convex" {
+  expect not stays_convex(at(0.5, 0.5), square)
+  expect stays_convex(at(0.5, 0.499999), square)
+}
