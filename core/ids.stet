@@ -24,6 +24,13 @@ pub type SideIndex = Int where 0 <= it <= 3
 // Side i of a cell runs counterclockwise from the cell's corner i to its next corner.
 pub data Side { cell: CellId, index: SideIndex }
 
+// The largest q or r of a cell. Much farther out, an F64 couldn't hold a corner's exact position.
+pub const max_coordinate = 1 << 30
+
+pub fn CellId.is_in_range(self) -> Bool {
+  -max_coordinate <= @q <= max_coordinate and -max_coordinate <= @r <= max_coordinate
+}
+
 pub fn CellId.side(self, index: SideIndex) -> Side { Side { cell: self, index } }
 
 // The side of the same cell that doesn't touch this one.

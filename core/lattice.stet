@@ -34,6 +34,9 @@ pub fn Edge.reversed(self) -> Edge {
   Edge { q: @q + @direction.dq, r: @r + @direction.dr, direction: opposite_of(@direction) }
 }
 
+// The next edge, counterclockwise, of the triangle on this one's left.
+pub fn Edge.next(self) -> Edge { @reversed().right() }
+
 // The one name that an edge shares with its reverse.
 pub fn Edge.undirected(self) -> Edge {
   if @direction is :east | :north_east | :north_west { self } else { @reversed() }

@@ -3,7 +3,7 @@
 import ./ids {
   CellId, CornerId, Side, cell_left_of, center_left_of, first_edge, middle_of, start_of,
 }
-import ./lattice { Edge }
+import ./lattice { Direction, Edge }
 import ./pairing { Pairing, pairs_are_apart }
 import ./patches { PatchId }
 
@@ -28,7 +28,7 @@ pub fn corners(pairing: Pairing, cell: CellId) -> [CornerId; 4] {
   if pairing.removes(edge.left()) {
     [start_of(edge), middle_of(edge), middle_of(edge.left()), middle_of(edge.left().left())]
   } else {
-    far_edge = edge.reversed().right()
+    far_edge = edge.next()
     center = if pairing.removes(far_edge) { middle_of(far_edge) } else { center_left_of(edge) }
     [start_of(edge), middle_of(edge), center, middle_of(edge.left())]
   }
@@ -45,9 +45,59 @@ pub fn across(pairing: Pairing, side: Side) -> Side {
   }
 }
 
+// The sides that start at a corner, one for each of its cells, counterclockwise. There are none at
+// the center of a triangle that was merged, which is no corner of this grid.
+pub fn sides_from(pairing: Pairing, corner: CornerId) -> List<Side> {
+  CornerId { q, r, site } = corner
+  match site {
+    :vertex => around_vertex(pairing, q, r)
+    :east_edge => around_middle(pairing, Edge { q, r, direction: :east })
+    :north_east_edge => around_middle(pairing, Edge { q, r, direction: :north_east })
+    :north_west_edge => around_middle(pairing, Edge { q, r, direction: :north_west })
+    :north_east_triangle => around_center(pairing, Edge { q, r, direction: :east })
+    :north_triangle => around_center(pairing, Edge { q, r, direction: :north_east })
+  }
+}
+
+fn around_vertex(pairing: Pairing, q: Int, r: Int) -> List<Side> {
+  Direction.all
+    .map(direction => CellId { q, r, direction }.side(0))
+    .filter(side => is_cell(pairing, side.cell))
+}
+
+fn around_middle(pairing: Pairing, edge: Edge) -> List<Side> {
+  back = edge.reversed()
+  if pairing.removes(edge) {
+    [
+      cell_left_of(edge.next()).side(2),
+      cell_left_of(edge.next().next()).side(2),
+      cell_left_of(back.next()).side(2),
+      cell_left_of(back.next().next()).side(2),
+    ]
+  } else {
+    [
+      cell_left_of(edge).side(1),
+      cell_left_of(kept_right(pairing, edge)).side(3),
+      cell_left_of(back).side(1),
+      cell_left_of(kept_right(pairing, back)).side(3),
+    ]
+  }
+}
+
+fn around_center(pairing: Pairing, edge: Edge) -> List<Side> {
+  triangle = [edge, edge.next(), edge.next().next()]
+  if triangle.any(each => pairing.removes(each)) { return [] }
+  triangle.map(each => cell_left_of(each).side(2))
+}
+
+// The three corners of a side's cell that follow the side's start.
+pub fn corners_after(pairing: Pairing, side: Side) -> [CornerId; 3] {
+  all = corners(pairing, side.cell)
+  [all[(side.index + 1) % 4], all[(side.index + 2) % 4], all[(side.index + 3) % 4]]
+}
+
 pub proof fn crossing_back_returns(pairing: Pairing, side: Side) {
-  require side.cell.q.abs() < 1 << 39, side.cell.r.abs() < 1 << 39
-  require is_cell(pairing, side.cell)
+  require side.cell.is_in_range(), is_cell(pairing, side.cell)
   claim is_cell(pairing, across(pairing, side).cell)
   claim across(pairing, side).cell != side.cell
   claim across(pairing, across(pairing, side)) == side
@@ -59,8 +109,7 @@ pub proof fn crossing_back_returns(pairing: Pairing, side: Side) {
 }
 
 pub proof fn neighbors_share_corners(pairing: Pairing, side: Side) {
-  require side.cell.q.abs() < 1 << 39, side.cell.r.abs() < 1 << 39
-  require is_cell(pairing, side.cell)
+  require side.cell.is_in_range(), is_cell(pairing, side.cell)
 
   spec beyond = across(pairing, side)
   spec ours = corners(pairing, side.cell)
@@ -71,5 +120,13 @@ pub proof fn neighbors_share_corners(pairing: Pairing, side: Side) {
   edge = first_edge(side.cell)
   pairs_are_apart(pairing, edge.left().reversed())
   pairs_are_apart(pairing, edge.reversed().right().reversed().right())
+  cases side.index, side.cell.direction
+}
+
+pub proof fn corner_knows_its_cells(pairing: Pairing, side: Side) {
+  require side.cell.is_in_range(), is_cell(pairing, side.cell)
+  claim sides_from(pairing, corners(pairing, side.cell)[side.index]).has(side)
+
+  pairs_are_apart(pairing, first_edge(side.cell).left())
   cases side.index, side.cell.direction
 }

@@ -29,3 +29,17 @@ test "a patch is one piece with no holes, by Euler's formula" (seed: Int, radius
   side_count = (4 * cells.size + 12 * radius) / 2
   expect all_corners.size - side_count + cells.size == 1
 }
+
+test "a corner's cells make one ring, counterclockwise" (seed: Int, q: i16, radius: SmallRadius) {
+  pairing = Pairing { seed, radius }
+  for cell in cells_in(pairing, PatchId { q, r: 0 }) {
+    for index, corner in corners(pairing, cell) {
+      ring = sides_from(pairing, corner)
+      expect 3 <= ring.size <= 6 and ring.has(cell.side(index))
+      for at, side in ring {
+        expect corners(pairing, side.cell)[side.index] == corner
+        expect across(pairing, side.cell.side((side.index + 3) % 4)) == ring[(at + 1) % ring.size]
+      }
+    }
+  }
+}
