@@ -1,0 +1,145 @@
+// Proves that relaxing keeps every cell convex, by induction over the turns of every round.
+part of relaxation
+
+pub proof fn cells_stay_convex(
+  pairing: Pairing,
+  cell: CellId,
+  corners: [CornerId; 4],
+  rounds: Size,
+) {
+  require cell.is_in_range(), mesh.is_cell(pairing, cell), mesh.corners(pairing, cell) == corners
+  decreases rounds
+  claim is_convex(
+    relaxed(pairing, corners[0], rounds),
+    relaxed(pairing, corners[1], rounds),
+    relaxed(pairing, corners[2], rounds),
+    relaxed(pairing, corners[3], rounds),
+  )
+
+  if rounds == 0 {
+    starts_convex(pairing, cell, corners)
+  } else {
+    cells_stay_convex(pairing, cell, corners, rounds - 1)
+    sites_differ(pairing, cell, corners)
+    is_in_fan(pairing, cell, corners, 0)
+    is_in_fan(pairing, cell, corners, 1)
+    is_in_fan(pairing, cell, corners, 2)
+    is_in_fan(pairing, cell, corners, 3)
+    round_keeps_convex(pairing, corners[0], corners[1], corners[2], corners[3], rounds, 6)
+  }
+}
+
+proof fn starts_convex(pairing: Pairing, cell: CellId, corners: [CornerId; 4]) {
+  require cell.is_in_range(), mesh.corners(pairing, cell) == corners
+  claim is_convex(home(corners[0]), home(corners[1]), home(corners[2]), home(corners[3]))
+
+  cases cell.direction
+}
+
+spec fn take_turns(a: CornerId, b: CornerId, c: CornerId, d: CornerId) -> Bool {
+  a.site != b.site
+    and a.site != c.site
+    and a.site != d.site
+    and b.site != c.site
+    and b.site != d.site
+    and c.site != d.site
+}
+
+proof fn sites_differ(pairing: Pairing, cell: CellId, corners: [CornerId; 4]) {
+  require cell.is_in_range(), mesh.corners(pairing, cell) == corners
+  claim take_turns(corners[0], corners[1], corners[2], corners[3])
+}
+
+// Whether corner a, if it's ever nudged, looks at the cell that goes on through b, c and d.
+spec fn watches(pairing: Pairing, a: CornerId, b: CornerId, c: CornerId, d: CornerId) -> Bool {
+  fan = fan_of(pairing, a) else return true
+  fan.has([b, c, d])
+}
+
+proof fn is_in_fan(pairing: Pairing, cell: CellId, corners: [CornerId; 4], at: SideIndex) {
+  require cell.is_in_range(), mesh.is_cell(pairing, cell), mesh.corners(pairing, cell) == corners
+  claim watches(
+    pairing,
+    corners[at],
+    corners[(at + 1) % 4],
+    corners[(at + 2) % 4],
+    corners[(at + 3) % 4],
+  )
+
+  mesh.corner_knows_its_cells(pairing, cell.side(at))
+}
+
+// Where a corner is when the first few sites have had their turns in a round.
+spec fn midway(pairing: Pairing, corner: CornerId, round: Size, turns: Int) -> Spot {
+  require round > 0
+
+  relaxed(pairing, corner, if Int(corner.site) < turns { round } else { round - 1 })
+}
+
+spec fn is_convex_midway(
+  pairing: Pairing,
+  a: CornerId,
+  b: CornerId,
+  c: CornerId,
+  d: CornerId,
+  round: Size,
+  turns: Int,
+) -> Bool {
+  require round > 0
+
+  is_convex(
+    midway(pairing, a, round, turns),
+    midway(pairing, b, round, turns),
+    midway(pairing, c, round, turns),
+    midway(pairing, d, round, turns),
+  )
+}
+
+proof fn round_keeps_convex(
+  pairing: Pairing,
+  a: CornerId,
+  b: CornerId,
+  c: CornerId,
+  d: CornerId,
+  round: Size,
+  turns: Size,
+) {
+  require round > 0, take_turns(a, b, c, d), is_convex_midway(pairing, a, b, c, d, round, 0)
+  require watches(pairing, a, b, c, d), watches(pairing, b, c, d, a)
+  require watches(pairing, c, d, a, b), watches(pairing, d, a, b, c)
+  decreases turns
+  claim is_convex_midway(pairing, a, b, c, d, round, turns)
+
+  if turns == 0 { return }
+  round_keeps_convex(pairing, a, b, c, d, round, turns - 1)
+  if Int(a.site) == turns - 1 { turn_keeps_convex(pairing, a, b, c, d, round) }
+  if Int(b.site) == turns - 1 { turn_keeps_convex(pairing, b, c, d, a, round) }
+  if Int(c.site) == turns - 1 { turn_keeps_convex(pairing, c, d, a, b, round) }
+  if Int(d.site) == turns - 1 { turn_keeps_convex(pairing, d, a, b, c, round) }
+}
+
+proof fn turn_keeps_convex(
+  pairing: Pairing,
+  a: CornerId,
+  b: CornerId,
+  c: CornerId,
+  d: CornerId,
+  round: Size,
+) {
+  require round > 0, take_turns(a, b, c, d), watches(pairing, a, b, c, d)
+  require is_convex_midway(pairing, a, b, c, d, round, Int(a.site))
+  claim is_convex_midway(pairing, a, b, c, d, round, Int(a.site) + 1)
+
+  unfold relaxed(pairing, a, round)
+  if fan_of(pairing, a) is some(fan) and fan.find([b, c, d]) is some(at) {
+    cells = seen_around(pairing, a, round, fan)
+    prove cells[at] == seen(pairing, a, round, [b, c, d])
+    prove cells[at][0] == midway(pairing, b, round, Int(a.site) + 1)
+    prove cells[at][1] == midway(pairing, c, round, Int(a.site) + 1)
+    prove cells[at][2] == midway(pairing, d, round, Int(a.site) + 1)
+    if nudge(relaxed(pairing, a, round - 1), cells) is some(moved) {
+      prove relaxed(pairing, a, round) == moved
+      prove is_convex(moved, cells[at][0], cells[at][1], cells[at][2])
+    }
+  }
+}
