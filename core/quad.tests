@@ -1,0 +1,34 @@
+const square = Quad { corners: [vec2(1.0, 1.0), vec2(3.0, 1.0), vec2(3.0, 3.0), vec2(1.0, 3.0)] }
+const kite = Quad { corners: [vec2(0.0, 0.0), vec2(1.0, 0.0), vec2(3.0, 3.0), vec2(0.0, 1.0)] }
+const wedge = Quad { corners: [vec2(0.1, 0.3), vec2(5.3, 0.3), vec2(2.9, 1.7), vec2(2.6, 1.7)] }
+const clockwise = Quad { corners: [vec2(0.0, 0.0), vec2(0.0, 1.0), vec2(3.0, 3.0), vec2(1.0, 0.0)] }
+
+test "artwork's corners land exactly on the shape's" {
+  quad = each(square, kite, wedge)
+  for at, art in [vec2(0.0, 0.0), vec2(1.0, 0.0), vec2(1.0, 1.0), vec2(0.0, 1.0)] {
+    expect quad.bend(art) == quad.corners[at]
+  }
+}
+
+expect square.bend(vec2(0.25, 0.75)) == vec2(1.5, 2.5)
+expect kite.center() == vec2(1.0, 1.0)
+expect square.area() == 4.0 and kite.area() == 3.0 and clockwise.area() == 3.0
+
+test "unbending undoes bending" (x: u8, y: u8, turns: Int) {
+  art = vec2(F64(x), F64(y)) / 255.0
+  for shape in [square, kite, wedge, clockwise] {
+    quad = shape.turned(turns)
+    expect quad.unbend(quad.bend(art)) is some(back) and (back - art).length() < 1e-12
+  }
+}
+
+test "a point outside the shape is outside the artwork" {
+  expect square.unbend(vec2(5.0, 0.0)) == vec2(2.0, -0.5)
+  expect kite.unbend(vec2(-1.0, -1.0)) is none
+  expect square.unbend(vec2(F64.infinity(), 0.0)) is none
+}
+
+test "turning stands the artwork on another side" {
+  expect square.turned(1).bend(vec2(0.5, 0.0)) == vec2(3.0, 2.0)
+  expect square.turned(-1) == square.turned(3) and square.turned(4) == square
+}
