@@ -8,6 +8,9 @@ pub const ticks_per_unit = 1 << 20
 
 pub data Spot { x: Int, y: Int }
 
+// This is exact for every corner in the grid's range.
+pub fn to_point(spot: Spot) -> Vec2<F64> { vec2(F64(spot.x), F64(spot.y)) / F64(ticks_per_unit) }
+
 // A twelfth of a triangle's side, and a sixth of its height. They're in the ratio of 1 to the root
 // of 3, and sized to give the average cell an area of about one unit.
 const column_width = 193_440

@@ -1,6 +1,6 @@
 // The names of cells, corners and sides. Each is a place in the lattice, and not a position in
 // some list, so it's the same whichever patches have been made.
-import ./lattice { Direction, Edge }
+import ./lattice { Direction, Edge, max_coordinate }
 
 // Splitting a triangle or a merged pair gives it one cell at each of its vertices. So the cells
 // around a vertex lie between the edges that are left there, and each is named for the edge that
@@ -23,9 +23,6 @@ pub type SideIndex = Int where 0 <= it <= 3
 
 // Side i of a cell runs counterclockwise from the cell's corner i to its next corner.
 pub data Side { cell: CellId, index: SideIndex }
-
-// The largest q or r of a cell. Much farther out, an F64 couldn't hold a corner's exact position.
-pub const max_coordinate = 1 << 30
 
 pub fn CellId.is_in_range(self) -> Bool {
   -max_coordinate <= @q <= max_coordinate and -max_coordinate <= @r <= max_coordinate

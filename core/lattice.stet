@@ -1,5 +1,8 @@
 // The endless lattice of equilateral triangles that every grid is cut from.
 
+// The largest q or r of a cell. Much farther out, an F64 couldn't hold a corner's exact position.
+pub const max_coordinate = 1 << 30
+
 // Counterclockwise from east, with the step that each takes in the lattice's coordinates.
 pub table Direction | dq: Int | dr: Int {
   east              | 1       | 0

@@ -10,6 +10,10 @@ import ./patches { PatchId }
 pub fn is_cell(pairing: Pairing, cell: CellId) -> Bool { not pairing.removes(first_edge(cell)) }
 
 pub fn cells_in(pairing: Pairing, patch: PatchId) -> List<CellId> {
+  claim if patches.is_in_range(patch, pairing.radius) {
+    every cell in result { cell.is_in_range() and is_cell(pairing, cell) }
+  }
+
   patches.edges_in(patch, pairing.radius).map(cell_left_of).filter(cell => is_cell(pairing, cell))
 }
 

@@ -1,5 +1,5 @@
 // Divides the lattice's triangles among hexagonal patches.
-import ./lattice { Direction, Edge }
+import ./lattice { Direction, Edge, max_coordinate }
 
 // The number of triangles along a patch's side. The largest patch fills most of the grid's range.
 pub type Radius = Int where 1 <= it <= 1 << 29
@@ -31,10 +31,29 @@ pub fn is_border(edge: Edge, radius: Radius) -> Bool {
   patch_of(edge, radius) != patch_of(edge.right(), radius)
 }
 
+// The q and r of a patch's central vertex. They're wide enough for any id that a caller makes up.
+fn center_of(patch: PatchId, radius: Radius) -> (i128, i128) {
+  (q, r) = (i128(patch.q), i128(patch.r))
+  (radius * (q - r), radius * (q + 2 * r))
+}
+
+// Whether all of a patch's cells are in range.
+pub fn is_in_range(patch: PatchId, radius: Radius) -> Bool {
+  (q, r) = center_of(patch, radius)
+  reach = max_coordinate - radius
+  -reach <= q <= reach and -reach <= r <= reach
+}
+
 // Every edge that has one of the patch's triangles on its left, from south to north.
 pub fn edges_in(patch: PatchId, radius: Radius) -> List<Edge> {
-  center_q = radius * (patch.q - patch.r)
-  center_r = radius * (patch.q + 2 * patch.r)
+  claim if is_in_range(patch, radius) {
+    every edge in result {
+      edge.q.abs() <= max_coordinate and edge.r.abs() <= max_coordinate
+    }
+  }
+
+  center = center_of(patch, radius)
+  (center_q, center_r) = (Int(center.0), Int(center.1))
   var edges = List<Edge>()
   for r in center_r - radius..=center_r + radius {
     for q in center_q - radius..=center_q + radius {

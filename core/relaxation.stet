@@ -22,6 +22,11 @@ pub type Relaxation { pub readonly pairing: Pairing, tracks: Map<CornerId, Track
 
 pub fn Relaxation.new(pairing: Pairing) -> Relaxation { Relaxation { pairing, tracks: Map() } }
 
+// Forgets every corner, if it remembers too many.
+pub fn Relaxation.trim(edit self, limit: Size) {
+  if @tracks.size > limit { @tracks.clear() }
+}
+
 // Where a corner is after some rounds.
 pub fn Relaxation.spot(edit self, corner: CornerId, rounds: Size) -> Spot {
   decreases (rounds, Int(corner.site), 1)

@@ -43,3 +43,13 @@ test "tracing on demand gives what sweeping a large mesh does" {
     }
   }
 }
+
+test "trimming forgets corners only when there are too many" {
+  var relaxation = Relaxation(Pairing { seed: 1, radius: 2 })
+  _ = relaxation.spot(CornerId { q: 0, r: 0, site: :vertex }, 2)
+  count = relaxation.tracks.size
+  relaxation.trim(count)
+  expect relaxation.tracks.size == count
+  relaxation.trim(count - 1)
+  expect relaxation.tracks.is_empty()
+}

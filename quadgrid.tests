@@ -1,0 +1,117 @@
+const origin = PatchId { q: 0, r: 0 }
+
+type SmallRadius = Int where 1 <= it <= 3
+type FewRounds = Int where 0 <= it <= 3
+
+// A grid that's quick to make, and one of its patches, which may be millions of cells away.
+data Sample { seed: Int, patch_radius: SmallRadius, rounds: FewRounds, q: i16, r: i16 }
+
+fn Sample.grid(self) -> Grid {
+  Grid(@seed, Options { patch_radius: @patch_radius, rounds: @rounds })
+}
+
+fn Sample.patch(self) -> PatchId { PatchId { q: 1000 * Int(@q), r: 1000 * Int(@r) } }
+
+// The inside angle at each corner, in degrees. It's negative where a cell is concave.
+fn angles(cell: Cell) -> List<F64> {
+  List.filled_by(4, at => {
+    [corner, next, _, previous] = cell.quad.turned(at).corners
+    (next - corner).cross(previous - corner)
+      .atan2((next - corner).dot(previous - corner))
+      .to_degrees()
+  })
+}
+
+fn mean(numbers: [F64]) -> F64 { numbers.sum() / F64(numbers.size) }
+
+fn crookedness(cells: [Cell]) -> F64 {
+  mean(cells.flat_map(angles).map(angle => (angle - 90.0).abs()))
+}
+
+test "every cell of a patch is convex, belongs to it, and is the same when asked for alone" (
+  sample: Sample,
+) {
+  var grid = sample.grid(), other = sample.grid()
+  for cell in reverse grid.patch(sample.patch()) {
+    expect angles(cell).all(angle => 0.0 < angle < 180.0)
+    expect grid.patch_of(cell.id) == sample.patch()
+    expect other.cell(cell.id) == cell
+  }
+}
+
+test "patches that are made apart agree on every corner of their border" (
+  sample: Sample,
+  direction: Direction,
+) {
+  var first = sample.grid(), second = sample.grid()
+  var ours = Map<CornerId, Point>(), border = Set<CornerId>()
+  for cell in first.patch(sample.patch()) {
+    for at, corner in cell.corners { ours[corner] = cell.quad.corners[at] }
+  }
+
+  for cell in second.patch(sample.patch().neighbors()[Int(direction)]) {
+    for at, corner in cell.corners {
+      point = ours.get(corner) else continue
+      expect point == cell.quad.corners[at]
+      border.add(corner)
+    }
+  }
+
+  expect border.size == 2 * sample.patch_radius + 1
+}
+
+test "a grid that forgets gives the same patches" {
+  var keeps = Grid(5), forgets = Grid(5, Options { cache_limit: 0 })
+  for patch in origin.neighbors() { expect keeps.patch(patch) == forgets.patch(patch) }
+}
+
+test "by default, cells are gently irregular and about one unit in area" {
+  seed = each(0..5)
+  var grid = Grid(seed), stiff = Grid(seed, Options { rounds: 0 })
+  cells = grid.patch(origin)
+  expect cells.flat_map(angles).all(angle => 40.0 < angle < 150.0)
+  expect cells.all(cell => 0.5 < cell.quad.area() < 1.7)
+  expect 0.93 < mean(cells.map(cell => cell.quad.area())) < 1.07
+  expect crookedness(cells) < 0.6 * crookedness(stiff.patch(origin))
+}
+
+test "cells on a patch's border are about as square as those inside" {
+  var grid = Grid(3), border = List<Cell>(), inside = List<Cell>()
+  for patch in origin.neighbors() {
+    for cell in grid.patch(patch) {
+      beyond = [0, 3].map(index => mesh.across(grid.pairing(), cell.id.side(index)).cell)
+      if beyond.all(id => grid.patch_of(id) == patch) {
+        inside.push(cell)
+      } else {
+        border.push(cell)
+      }
+    }
+  }
+
+  expect crookedness(border) < 1.25 * crookedness(inside)
+}
+
+test "an id that isn't this grid's is refused" {
+  var grid = Grid(1), other = Grid(2)
+  foreign = other.patch(origin).map(cell => cell.id).filter(id => not grid.has(id))[0]
+  expect grid.cell(foreign) fails :no_such_cell(_)
+  expect grid.patch_of(foreign) fails :no_such_cell(_)
+}
+
+test "an id that's out of range is refused" {
+  var grid = Grid(1, Options { patch_radius: each(1, 4, 1 << 29) })
+  far = each(Int.min_value(), -(1 << 30) - 1, (1 << 30) + 1, Int.max_value())
+  (q, r) = each((far, 0), (0, far), (far, far))
+  expect grid.cell(CellId { q, r, direction: :east }) fails :out_of_range
+  expect grid.patch(PatchId { q, r }) fails :out_of_range
+}
+
+test "the last patch in range is whole" {
+  var grid = Grid(1)
+  for cell in grid.patch(PatchId { q: (1 << 28) - 1, r: 0 }) {
+    expect grid.has(cell.id) and angles(cell).all(angle => 40.0 < angle < 150.0)
+    expect grid.spots(cell.corners).all(spot => spot.x < 1 << 53 and spot.y < 1 << 53)
+  }
+
+  expect grid.patch(PatchId { q: 1 << 28, r: 0 }) fails :out_of_range
+}
