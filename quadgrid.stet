@@ -40,13 +40,14 @@ pub data Options {
 // corners[i] names the corner that's at quad.corners[i]. They go counterclockwise.
 pub data Cell { id: CellId, corners: [CornerId; 4], quad: Quad }
 
-pub type Problem = out_of_range | no_such_cell(CellId)
+pub type Problem = out_of_range | no_such_cell(CellId) | no_such_corner(CornerId)
 
 pub Problem is Shown {
   fn text(self) -> Text {
     match self {
       :out_of_range => "that place is outside the grid's range of about two billion cells each way"
       :no_such_cell(id) => "{id} isn't a cell of a grid with this seed and patch radius"
+      :no_such_corner(id) => "{id} isn't a corner of a grid with this seed and patch radius"
     }
   }
 }
@@ -102,6 +103,33 @@ pub fn Grid.patch_of(self, id: CellId) -> PatchId fails Problem {
   patches.patch_of(ids.first_edge(id), @pairing().radius)
 }
 
+// Steps across a side. The result is the same side, as the cell beyond it has it.
+pub fn Grid.across(self, side: Side) -> Side fails Problem {
+  @check_cell(side.cell)
+  beyond = mesh.across(@pairing(), side)
+  if not beyond.cell.is_in_range() { fail :out_of_range }
+  beyond
+}
+
+// The cells beyond sides 0, 1, 2 and 3.
+pub fn Grid.neighbors(self, id: CellId) -> [CellId; 4] fails Problem {
+  [
+    @across(id.side(0)).cell,
+    @across(id.side(1)).cell,
+    @across(id.side(2)).cell,
+    @across(id.side(3)).cell,
+  ]
+}
+
+// The three to six cells that meet at a corner, counterclockwise.
+pub fn Grid.cells_around(self, corner: CornerId) -> List<CellId> fails Problem {
+  if not lattice.is_in_range(corner.q, corner.r) { fail :out_of_range }
+  cells = mesh.sides_from(@pairing(), corner).map(side => side.cell)
+  if cells.is_empty() { fail :no_such_corner(corner) }
+  if not cells.all(cell => cell.is_in_range()) { fail :out_of_range }
+  cells
+}
+
 fn Grid.pairing(self) -> Pairing { @relaxation.pairing }
 
 fn Grid.check_cell(self, id: CellId) fails Problem {
@@ -150,4 +178,17 @@ pub spec fn Grid.is_true_to(self, cell: Cell) -> Bool {
 pub spec fn Grid.is_convex_at(self, corners: [CornerId; 4]) -> Bool {
   [a, b, c, d] = corners
   is_convex(@place_of(a), @place_of(b), @place_of(c), @place_of(d))
+}
+
+// A step from any cell but the very last ones in range succeeds, and so does the step back.
+pub proof fn stepping_back_returns(grid: Grid, side: Side) {
+  spec reach = max(side.cell.q.abs(), side.cell.r.abs())
+  claim if grid.has(side.cell) and reach < 1 << 30 { grid.across(side) succeeds }
+  claim if grid.across(side) returns beyond {
+    beyond.cell != side.cell and grid.across(beyond) == side
+  }
+
+  if side.cell.is_in_range() and mesh.is_cell(grid.pairing(), side.cell) returns true {
+    mesh.crossing_back_returns(grid.pairing(), side)
+  }
 }

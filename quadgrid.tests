@@ -1,3 +1,5 @@
+import vectors { vec2 }
+
 const origin = PatchId { q: 0, r: 0 }
 
 type SmallRadius = Int where 1 <= it <= 3
@@ -79,7 +81,7 @@ test "cells on a patch's border are about as square as those inside" {
   var grid = Grid(3), border = List<Cell>(), inside = List<Cell>()
   for patch in origin.neighbors() {
     for cell in grid.patch(patch) {
-      beyond = [0, 3].map(index => mesh.across(grid.pairing(), cell.id.side(index)).cell)
+      beyond = grid.neighbors(cell.id)
       if beyond.all(id => grid.patch_of(id) == patch) {
         inside.push(cell)
       } else {
@@ -114,4 +116,61 @@ test "the last patch in range is whole" {
   }
 
   expect grid.patch(PatchId { q: 1 << 28, r: 0 }) fails :out_of_range
+}
+
+test "a cell has four different neighbors, and artwork meets theirs" (sample: Sample, along: u8) {
+  var grid = sample.grid()
+  share = F64(along) / 256.0
+  for cell in grid.patch(sample.patch()) {
+    expect Set.of(grid.neighbors(cell.id)).size == 4
+    for index, neighbor in grid.neighbors(cell.id) {
+      beyond = grid.across(cell.id.side(index))
+      expect beyond.cell == neighbor and grid.across(beyond) == cell.id.side(index)
+      ours = cell.quad.turned(index)
+      theirs = grid.cell(neighbor).quad.turned(beyond.index)
+      expect ours.bend(vec2(share, 0.0)) == theirs.bend(vec2(1.0 - share, 0.0))
+    }
+  }
+}
+
+test "the cells around a corner are all those that have it" {
+  var grid = Grid(8, Options { patch_radius: 2 })
+  cells = grid.patch(origin)
+  var nearby = copy cells
+  for patch in origin.neighbors() { nearby.append(grid.patch(patch)) }
+  for corner in cells.flat_map(cell => copy cell.corners[..]) {
+    expected = nearby.filter(cell => cell.corners.has(corner)).map(cell => cell.id)
+    expect Set.of(grid.cells_around(corner)) == Set.of(expected)
+  }
+}
+
+test "a corner that the grid doesn't have is refused" {
+  grid = Grid(8)
+  for q in 0..20 {
+    edge = lattice.Edge { q, r: 0, direction: :east }
+    is_merged = [edge, edge.next(), edge.left()].any(side => grid.pairing().removes(side))
+    center = CornerId { q, r: 0, site: :north_east_triangle }
+    if is_merged {
+      expect grid.cells_around(center) fails :no_such_corner(_)
+    } else {
+      expect grid.cells_around(center).size == 3
+    }
+  }
+
+  expect grid.cells_around(CornerId {
+    q: Int.max_value(),
+    r: 0,
+    site: :east_edge,
+  }) fails :out_of_range
+
+  expect grid.cells_around(CornerId { q: 1 << 30, r: 0, site: :east_edge }) fails :out_of_range
+}
+
+test "a step out of range is refused" {
+  grid = Grid(8)
+  rim = List
+    .filled_by(9, r => CellId { q: 1 << 30, r, direction: :east })
+    .filter(id => grid.has(id))[0]
+  expect grid.across(grid.across(rim.side(0))) == rim.side(0)
+  expect grid.across(rim.side(1)) fails :out_of_range
 }

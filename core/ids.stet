@@ -1,6 +1,6 @@
 // The names of cells, corners and sides. Each is a place in the lattice, and not a position in
 // some list, so it's the same whichever patches have been made.
-import ./lattice { Direction, Edge, max_coordinate }
+import ./lattice { Direction, Edge }
 
 // Splitting a triangle or a merged pair gives it one cell at each of its vertices. So the cells
 // around a vertex lie between the edges that are left there, and each is named for the edge that
@@ -24,9 +24,7 @@ pub type SideIndex = Int where 0 <= it <= 3
 // Side i of a cell runs counterclockwise from the cell's corner i to its next corner.
 pub data Side { cell: CellId, index: SideIndex }
 
-pub fn CellId.is_in_range(self) -> Bool {
-  -max_coordinate <= @q <= max_coordinate and -max_coordinate <= @r <= max_coordinate
-}
+pub fn CellId.is_in_range(self) -> Bool { lattice.is_in_range(@q, @r) }
 
 pub fn CellId.side(self, index: SideIndex) -> Side { Side { cell: self, index } }
 

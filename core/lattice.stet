@@ -3,6 +3,10 @@
 // The largest q or r of a cell. Much farther out, an F64 couldn't hold a corner's exact position.
 pub const max_coordinate = 1 << 30
 
+pub fn is_in_range(q: Int, r: Int) -> Bool {
+  -max_coordinate <= q <= max_coordinate and -max_coordinate <= r <= max_coordinate
+}
+
 // Counterclockwise from east, with the step that each takes in the lattice's coordinates.
 pub table Direction | dq: Int | dr: Int {
   east              | 1       | 0
