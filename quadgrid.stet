@@ -40,6 +40,13 @@ pub data Options {
 // corners[i] names the corner that's at quad.corners[i]. They go counterclockwise.
 pub data Cell { id: CellId, corners: [CornerId; 4], quad: Quad }
 
+// The side by which a row leaves each of its cells, in order. A row may cross itself, and then has
+// that cell twice. If it's a loop, the last exit leads into the first cell. If not, the row goes
+// on.
+pub data Row { exits: List<Side>, is_loop: Bool }
+
+pub fn Row.cells(self) -> List<CellId> { @exits.map(exit => exit.cell) }
+
 pub type Problem = out_of_range | no_such_cell(CellId) | no_such_corner(CornerId)
 
 pub Problem is Shown {
@@ -121,6 +128,39 @@ pub fn Grid.neighbors(self, id: CellId) -> [CellId; 4] fails Problem {
   ]
 }
 
+// Follows the row that leaves a cell by one side, and each later cell by the side opposite the one
+// it came in by. It stops when it closes, or has `max_cells` cells. For the other way along the
+// same row, pass `start.opposite()`.
+pub fn Grid.row(self, start: Side, max_cells: Size) -> Row fails Problem {
+  claim if succeeds { result.exits.size <= max_cells }
+  claim if succeeds and max_cells > 0 { result.exits.first() == start }
+  claim if succeeds { @runs_straight(result.exits) }
+  claim if succeeds {
+    if result.is_loop {
+      result.exits.last() is some(last) and @leads_to(last, start)
+    } else {
+      result.exits.size == max_cells
+    }
+  }
+
+  @check_cell(start.cell)
+  var exits = List<Side>(), exit = start
+  while exits.size < max_cells {
+    invariant @runs_straight(exits)
+    invariant if exits.last() is some(last) {
+      exits[0] == start and @leads_to(last, exit)
+    } else {
+      exit == start
+    }
+
+    exits.push(exit)
+    exit = @across(exit).opposite()
+    if exit == start { return Row { exits, is_loop: true } }
+  }
+
+  Row { exits, is_loop: false }
+}
+
 // The three to six cells that meet at a corner, counterclockwise.
 pub fn Grid.cells_around(self, corner: CornerId) -> List<CellId> fails Problem {
   if not lattice.is_in_range(corner.q, corner.r) { fail :out_of_range }
@@ -178,6 +218,16 @@ pub spec fn Grid.is_true_to(self, cell: Cell) -> Bool {
 pub spec fn Grid.is_convex_at(self, corners: [CornerId; 4]) -> Bool {
   [a, b, c, d] = corners
   is_convex(@place_of(a), @place_of(b), @place_of(c), @place_of(d))
+}
+
+// Whether crossing one side enters the cell of another, at the far end from it.
+spec fn Grid.leads_to(self, exit: Side, next_exit: Side) -> Bool {
+  entry = mesh.across(@pairing(), exit)
+  entry.cell == next_exit.cell and (entry.index - next_exit.index).abs() == 2
+}
+
+spec fn Grid.runs_straight(self, exits: [Side]) -> Bool {
+  every at in 1..exits.size { @leads_to(exits[at - 1], exits[at]) }
 }
 
 // A step from any cell but the very last ones in range succeeds, and so does the step back.

@@ -98,6 +98,8 @@ test "an id that isn't this grid's is refused" {
   foreign = other.patch(origin).map(cell => cell.id).filter(id => not grid.has(id))[0]
   expect grid.cell(foreign) fails :no_such_cell(_)
   expect grid.patch_of(foreign) fails :no_such_cell(_)
+  expect grid.neighbors(foreign) fails :no_such_cell(_)
+  expect grid.row(foreign.side(0), 0) fails :no_such_cell(_)
 }
 
 test "an id that's out of range is refused" {
@@ -173,4 +175,32 @@ test "a step out of range is refused" {
     .filter(id => grid.has(id))[0]
   expect grid.across(grid.across(rim.side(0))) == rim.side(0)
   expect grid.across(rim.side(1)) fails :out_of_range
+}
+
+fn ends(edit grid: Grid, side: Side) -> Set<CornerId> {
+  corners = grid.cell(side.cell).corners
+  Set.of([corners[side.index], corners[(side.index + 1) % 4]])
+}
+
+test "a row's exits don't touch, and it can be followed back" (sample: Sample, index: SideIndex) {
+  var grid = sample.grid()
+  start = grid.patch(sample.patch())[0].id.side(index)
+  row = grid.row(start, 30)
+  expect row.exits[0] == start and Set.of(row.exits).size == row.exits.size
+  for at in 1..row.exits.size {
+    expect not ends(edit grid, row.exits[at - 1]).has_any(ends(edit grid, row.exits[at]))
+  }
+
+  back = grid.row(row.exits[row.exits.size - 1].opposite(), row.exits.size)
+  expect back.cells() == row.cells().reversed() and back.is_loop == row.is_loop
+}
+
+test "a row that closes is a loop if all of it fits" {
+  var grid = Grid(3)
+  rows = grid.patch(origin).map(cell => grid.row(cell.id.side(0), 200))
+  ring = rows.filter(row => row.is_loop)[0]
+  (start, size) = (ring.exits[0], ring.exits.size)
+  expect grid.row(start, size) == ring
+  expect grid.row(start, size - 1) == Row { exits: ring.exits[..size - 1], is_loop: false }
+  expect grid.row(start, 0) == Row { exits: [], is_loop: false }
 }
