@@ -6,7 +6,7 @@
 
 pub module
 
-import ./core/geometry { Spot, is_convex, to_point }
+import ./core/geometry { Spot, is_convex, is_within, to_point, to_spot }
 import ./core/ids
 import ./core/lattice
 import ./core/mesh
@@ -105,6 +105,22 @@ pub fn Grid.patch(edit self, id: PatchId) -> List<Cell> fails Problem {
   cells
 }
 
+// The cell under a point, which is first rounded to about a millionth of a unit.
+pub fn Grid.cell_at(edit self, point: Point) -> Cell fails Problem {
+  claim if succeeds {
+    to_spot(point) is some(spot) and @covers(result.corners, spot)
+  }
+
+  claim if succeeds { @is_true_to(result) and @is_convex_at(result.corners) }
+  claim @is_like(old self)
+
+  spot = to_spot(point) else fail :out_of_range
+  @relaxation.trim(@cache_limit)
+  id = @find_cell(spot)
+  @check_cell(id)
+  @make_cell(id)
+}
+
 pub fn Grid.patch_of(self, id: CellId) -> PatchId fails Problem {
   @check_cell(id)
   patches.patch_of(ids.first_edge(id), @pairing().radius)
@@ -179,14 +195,39 @@ fn Grid.check_cell(self, id: CellId) fails Problem {
 
 fn Grid.make_cell(edit self, id: CellId) -> Cell {
   proved require id.is_in_range(), mesh.is_cell(@pairing(), id) returns _, @has(id)
-  claim result.id == id and @is_true_to(result)
-  claim @is_convex_at(result.corners)
+  claim result.id == id and result.corners == mesh.corners(@pairing(), id)
+  claim @is_true_to(result) and @is_convex_at(result.corners)
   claim @is_like(old self)
 
   corners = mesh.corners(@pairing(), id)
   proof cells_stay_convex(@pairing(), id, corners, @rounds)
   [a, b, c, d] = @spots(corners)
   Cell { id, corners, quad: Quad { corners: [to_point(a), to_point(b), to_point(c), to_point(d)] } }
+}
+
+// Starts near a spot, and crosses every side that the spot is beyond. Taking just one such side at
+// a time could go in circles.
+fn Grid.find_cell(edit self, spot: Spot) -> CellId {
+  claim @covers(mesh.corners(@pairing(), result), spot)
+  claim @is_like(old self)
+
+  start = mesh.sides_from(@pairing(), geometry.vertex_near(spot))[0].cell
+  var reached: List<CellId> = [start], tried = 0
+
+  // allow(may-not-terminate): it reaches each cell on the straight line from the start to the spot.
+  loop {
+    invariant @is_like(old self)
+
+    id = reached[tried]
+    outline = @spots(mesh.corners(@pairing(), id))
+    exits = geometry.sides_facing(outline, spot)
+    if exits.is_empty() { return id }
+    for index in exits {
+      reached.push_unique(mesh.across(@pairing(), id.side(index)).cell)
+    }
+
+    tried += 1
+  }
 }
 
 fn Grid.spots(edit self, corners: [CornerId; 4]) -> [Spot; 4] {
@@ -218,6 +259,12 @@ pub spec fn Grid.is_true_to(self, cell: Cell) -> Bool {
 pub spec fn Grid.is_convex_at(self, corners: [CornerId; 4]) -> Bool {
   [a, b, c, d] = corners
   is_convex(@place_of(a), @place_of(b), @place_of(c), @place_of(d))
+}
+
+spec fn Grid.covers(self, corners: [CornerId; 4], spot: Spot) -> Bool {
+  every at in 0..4 {
+    is_within(@place_of(corners[at]), @place_of(corners[(at + 1) % 4]), spot)
+  }
 }
 
 // Whether crossing one side enters the cell of another, at the far end from it.

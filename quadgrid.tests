@@ -204,3 +204,50 @@ test "a row that closes is a loop if all of it fits" {
   expect grid.row(start, size - 1) == Row { exits: ring.exits[..size - 1], is_loop: false }
   expect grid.row(start, 0) == Row { exits: [], is_loop: false }
 }
+
+test "a point of a cell's artwork is found in that cell" (sample: Sample, x: u8, y: u8) {
+  var grid = sample.grid()
+  art = vec2(F64(x) + 1.0, F64(y) + 1.0) / 257.0
+  for cell in grid.patch(sample.patch()) {
+    point = cell.quad.bend(art)
+    expect grid.cell_at(point) == cell
+    expect cell.quad.unbend(point) is some(back) and (back - art).length() < 1e-5
+  }
+}
+
+test "exactly one cell has each point, even on a corner or a side" {
+  var grid = Grid(each(1, 2), Options { patch_radius: 2, rounds: each(0, 6) })
+  var cells = grid.patch(origin), points = List<Point>()
+  for cell in cells {
+    for at in 0..9 {
+      points.push(cell.quad.bend(vec2(F64(at % 3), F64(at / 3)) / 2.0))
+    }
+  }
+
+  for at in 0..400 {
+    points.push(vec2(F64(at % 20 - 10), F64(at / 20 - 10)) * 0.45)
+  }
+
+  for patch in origin.neighbors() { cells.append(grid.patch(patch)) }
+  outlines = cells.map(cell => (cell.id, grid.spots(cell.corners)))
+  for point in points {
+    spot = to_spot(point) else panic("it's in range")
+    owners = outlines.filter(((_, outline)) => geometry.sides_facing(outline, spot).is_empty())
+    expect owners.map(((id, _)) => id) == [grid.cell_at(point).id]
+  }
+}
+
+test "a point on a line goes to the east, or else to the north" {
+  var grid = Grid(each(0..9), Options { rounds: 0 })
+  expect grid.cell_at(vec2(0.0, 0.0)) == grid.cell_at(vec2(0.1, 0.001))
+}
+
+test "points are found two billion units out, and refused well beyond that" {
+  var grid = Grid(4)
+  point = vec2(each(-2e9, 0.0, 2e9), each(-2e9, 0.0, 2e9)).normalize_or_zero() * 2e9
+  expect grid.cell_at(point).quad.unbend(point) is some(art)
+    and (art - 0.5).max_abs_component() <= 0.5
+  far = each(-3e9, 8e9, 1e300, F64.infinity(), 0.0 / 0.0)
+  expect grid.cell_at(vec2(far, 0.0)) fails :out_of_range
+  expect grid.cell_at(vec2(0.0, far)) fails :out_of_range
+}

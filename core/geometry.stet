@@ -11,6 +11,13 @@ pub data Spot { x: Int, y: Int }
 // This is exact for every corner in the grid's range.
 pub fn to_point(spot: Spot) -> Vec2<F64> { vec2(F64(spot.x), F64(spot.y)) / F64(ticks_per_unit) }
 
+// The nearest spot to a point, or none if the point isn't finite, or is far beyond the grid's
+// range.
+pub fn to_spot(point: Vec2<F64>) -> Spot? {
+  ticks = (point * F64(ticks_per_unit)).map(F64.round)
+  Spot { x: try ticks.x.to_int(-1 << 53, 1 << 53), y: try ticks.y.to_int(-1 << 53, 1 << 53) }
+}
+
 // A twelfth of a triangle's side, and a sixth of its height. They're in the ratio of 1 to the root
 // of 3, and sized to give the average cell an area of about one unit.
 const column_width = 193_440
@@ -35,6 +42,13 @@ pub fn home(corner: CornerId) -> Spot {
   }
 }
 
+// One of the vertices of the triangle that a spot is in.
+pub fn vertex_near(spot: Spot) -> CornerId {
+  r = (spot.y + 3 * row_height).floor_div(6 * row_height)
+  q = (spot.x + (6 - 6 * r) * column_width).floor_div(12 * column_width)
+  CornerId { q, r, site: :vertex }
+}
+
 // Positive if c is to the left of the line from a to b, and 0 if it's on that line.
 fn leftness(a: Spot, b: Spot, c: Spot) -> Int {
   (b.x - a.x) * (c.y - a.y) - (b.y - a.y) * (c.x - a.x)
@@ -48,6 +62,29 @@ pub spec fn turns_left(a: Spot, b: Spot, c: Spot) -> Bool {
 // With a strict turn at each corner, no side has vanished and no two sides are in line.
 pub spec fn is_convex(a: Spot, b: Spot, c: Spot, d: Spot) -> Bool {
   turns_left(a, b, c) and turns_left(b, c, d) and turns_left(c, d, a) and turns_left(d, a, b)
+}
+
+// The sides of a cell that a spot is beyond. There are none if it's in the cell.
+pub fn sides_facing(cell: [Spot; 4], spot: Spot) -> List<Int> {
+  claim if result.is_empty() {
+    every at in 0..4 { is_within(cell[at], cell[(at + 1) % 4], spot) }
+  }
+
+  [0, 1, 2, 3].filter(at => is_beyond(cell[at], cell[(at + 1) % 4], spot))
+}
+
+// Whether a spot is outside the side of a cell that runs from a to b. A spot that's on the line
+// counts as a hair to the east of it, or failing that to the north, so exactly one cell gets it.
+fn is_beyond(a: Spot, b: Spot, spot: Spot) -> Bool {
+  claim result or is_within(a, b, spot)
+
+  (leftness(a, b, spot), a.y - b.y, b.x - a.x) < (0, 0, 0)
+}
+
+// Whether a spot is on the line from a to b, or to its left.
+pub spec fn is_within(a: Spot, b: Spot, spot: Spot) -> Bool {
+  opaque
+  (b.x - a.x) * (spot.y - a.y) >= (b.y - a.y) * (spot.x - a.x)
 }
 
 // Where a corner goes to make its cells squarer, or none if one of them would stop being convex.
