@@ -1,5 +1,7 @@
 // The names of cells, corners and sides. Each is a place in the lattice, and not a position in
 // some list, so it's the same whichever patches have been made.
+import bytes { Bytes }
+import json { Json }
 import ./lattice { Direction, Edge }
 
 // Splitting a triangle or a merged pair gives it one cell at each of its vertices. So the cells
@@ -23,6 +25,10 @@ pub type SideIndex = Int where 0 <= it <= 3
 
 // Side i of a cell runs counterclockwise from the cell's corner i to its next corner.
 pub data Side { cell: CellId, index: SideIndex }
+
+pub CellId is Json, Bytes
+pub CornerId is Json, Bytes
+pub Side is Json, Bytes
 
 pub fn CellId.is_in_range(self) -> Bool { lattice.is_in_range(@q, @r) }
 

@@ -1,4 +1,6 @@
 // Divides the lattice's triangles among hexagonal patches.
+import bytes { Bytes }
+import json { Json }
 import ./lattice { Direction, Edge, max_coordinate }
 
 // The number of triangles along a patch's side. The largest patch fills most of the grid's range.
@@ -7,6 +9,8 @@ pub type Radius = Int where 1 <= it <= 1 << 29
 // Patch (0, 0) is centered on the origin. q counts patches to the east-north-east, and r to the
 // north.
 pub data PatchId { q: Int, r: Int }
+
+pub PatchId is Json, Bytes
 
 // The six patches that touch this one, counterclockwise.
 pub fn PatchId.neighbors(self) -> List<PatchId> {
