@@ -33,7 +33,8 @@ pub data Options {
   patch_radius: PatchRadius = 4,
   // How often each corner is nudged. This moves corners, and changes no id.
   rounds: Size = 6,
-  // A call that finds more corners than this in memory forgets them first. This changes no answer.
+  // How many corners the grid may remember beyond those that its first call needed. Past that, it
+  // forgets them all and starts again. This changes no answer.
   cache_limit: Size = 100_000,
 }
 

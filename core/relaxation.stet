@@ -16,15 +16,25 @@ type Fan = List<[CornerId; 3]>
 // spots[n] is where a corner is after n rounds.
 type Track { fan: Fan, spots: List<Spot> }
 
-pub type Relaxation { pub readonly pairing: Pairing, tracks: Map<CornerId, Track> }
+pub type Relaxation {
+  pub readonly pairing: Pairing,
+  tracks: Map<CornerId, Track>,
+  // How many corners the first job needed, since they were last forgotten.
+  first_job_size: Size = 0,
+}
   // What's remembered is what would be worked out afresh.
   claim every corner, track in @tracks { is_track_of(@pairing, corner, track) }
 
 pub fn Relaxation.new(pairing: Pairing) -> Relaxation { Relaxation { pairing, tracks: Map() } }
 
-// Forgets every corner, if it remembers too many.
+// Call this between jobs. It forgets every corner if it remembers too many. The first job's don't
+// count, or a job that needs more than the limit would have to start from nothing every time.
 pub fn Relaxation.trim(edit self, limit: Size) {
-  if @tracks.size > limit { @tracks.clear() }
+  if @first_job_size == 0 { @first_job_size = @tracks.size }
+  if @tracks.size - @first_job_size > limit {
+    @tracks.clear()
+    @first_job_size = 0
+  }
 }
 
 // Where a corner is after some rounds.

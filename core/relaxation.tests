@@ -44,12 +44,19 @@ test "tracing on demand gives what sweeping a large mesh does" {
   }
 }
 
-test "trimming forgets corners only when there are too many" {
+test "trimming forgets corners only when there are too many beyond the first job's" {
   var relaxation = Relaxation(Pairing { seed: 1, radius: 2 })
-  _ = relaxation.spot(CornerId { q: 0, r: 0, site: :vertex }, 2)
-  count = relaxation.tracks.size
-  relaxation.trim(count)
-  expect relaxation.tracks.size == count
-  relaxation.trim(count - 1)
-  expect relaxation.tracks.is_empty()
+  for _ in 0..2 {
+    _ = relaxation.spot(CornerId { q: 0, r: 0, site: :vertex }, 2)
+    first = relaxation.tracks.size
+    relaxation.trim(0)
+    expect relaxation.tracks.size == first
+
+    _ = relaxation.spot(CornerId { q: 99, r: 0, site: :vertex }, 2)
+    both = relaxation.tracks.size
+    relaxation.trim(both - first)
+    expect relaxation.tracks.size == both
+    relaxation.trim(both - first - 1)
+    expect relaxation.tracks.is_empty()
+  }
 }
