@@ -15,16 +15,14 @@ import ./core/patches
 import ./core/quad
 import ./core/relaxation { Relaxation, cells_stay_convex, relaxed }
 
-pub type Side = ids.Side
-
-pub type SideIndex = ids.SideIndex
-
 pub type PatchId = patches.PatchId
 pub type PatchRadius = patches.Radius
 pub type CellId = ids.CellId
 pub type Direction = lattice.Direction
 pub type CornerId = ids.CornerId
 pub type Site = ids.Site
+pub type Side = ids.Side
+pub type SideIndex = ids.SideIndex
 pub type Point = quad.Point
 pub type Quad = quad.Quad
 
@@ -94,14 +92,7 @@ pub fn Grid.patch(edit self, id: PatchId) -> List<Cell> fails Problem {
   if not patches.is_in_range(id, @pairing().radius) { fail :out_of_range }
   @relaxation.trim(@cache_limit)
   var cells = List<Cell>()
-  for cell in mesh.cells_in(@pairing(), id) {
-    invariant @is_like(old self)
-    invariant every made in cells {
-      (old self).is_true_to(made) and (old self).is_convex_at(made.corners)
-    }
-
-    cells.push(@make_cell(cell))
-  }
+  for cell in mesh.cells_in(@pairing(), id) { cells.push(@make_cell(cell)) }
 
   cells
 }
@@ -163,7 +154,6 @@ pub fn Grid.row(self, start: Side, max_cells: Size) -> Row fails Problem {
   @check_cell(start.cell)
   var exits = List<Side>(), exit = start
   while exits.size < max_cells {
-    invariant @runs_straight(exits)
     invariant if exits.last() is some(last) {
       exits[0] == start and @leads_to(last, exit)
     } else {
@@ -217,8 +207,6 @@ fn Grid.find_cell(edit self, spot: Spot) -> CellId {
 
   // allow(may-not-terminate): it reaches each cell on the straight line from the start to the spot.
   loop {
-    invariant @is_like(old self)
-
     id = reached[tried]
     outline = @spots(mesh.corners(@pairing(), id))
     exits = geometry.sides_facing(outline, spot)

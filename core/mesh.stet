@@ -122,8 +122,7 @@ pub proof fn neighbors_share_corners(pairing: Pairing, side: Side) {
   claim ours[(side.index + 1) % 4] == theirs[beyond.index]
 
   edge = first_edge(side.cell)
-  pairs_are_apart(pairing, edge.left().reversed())
-  pairs_are_apart(pairing, edge.reversed().right().reversed().right())
+  pairs_are_apart(pairing, edge.next().next())
   cases side.index, side.cell.direction
 }
 

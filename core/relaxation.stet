@@ -71,6 +71,7 @@ fn Relaxation.look_around(
 
   var cells = List<[Spot; 3]>()
   for done, [b, c, d] in fan {
+    // Tracing one corner may remember others, but never changes where any of them is.
     invariant @pairing == old @pairing
       and cells == seen_around(@pairing, corner, round, fan[..done])
 

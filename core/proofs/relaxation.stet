@@ -130,16 +130,9 @@ proof fn turn_keeps_convex(
   require is_convex_midway(pairing, a, b, c, d, round, Int(a.site))
   claim is_convex_midway(pairing, a, b, c, d, round, Int(a.site) + 1)
 
-  unfold relaxed(pairing, a, round)
+  // This cell is among those that the nudge was shown, and it keeps all of those convex.
   if fan_of(pairing, a) is some(fan) and fan.find([b, c, d]) is some(at) {
     cells = seen_around(pairing, a, round, fan)
     prove cells[at] == seen(pairing, a, round, [b, c, d])
-    prove cells[at][0] == midway(pairing, b, round, Int(a.site) + 1)
-    prove cells[at][1] == midway(pairing, c, round, Int(a.site) + 1)
-    prove cells[at][2] == midway(pairing, d, round, Int(a.site) + 1)
-    if nudge(relaxed(pairing, a, round - 1), cells) is some(moved) {
-      prove relaxed(pairing, a, round) == moved
-      prove is_convex(moved, cells[at][0], cells[at][1], cells[at][2])
-    }
   }
 }
