@@ -12,3 +12,11 @@
 5. An id that I saved names the same cell, in the same place, whenever I use the same seed and options.
 6. A row leaves each cell by the side opposite the one it came in by.
 7. Artwork fills its cell, and meets the artwork next door without a gap.
+
+## Other rules
+- Triangles are paired only within a patch, and until no two single ones touch there.
+- A point on a side or a corner belongs to the cell just east of it, or on a level side, just north.
+- A nudge that would put two sides of a cell in line is refused too. The corner stays put for that round.
+- A row may cross itself, and then lists that cell twice.
+- An id from another seed or patch radius is refused only if this grid happens not to have it.
+- A patch, a row or a list of neighbors that reaches out of range is refused whole. So is a point that isn't finite.

@@ -1,2 +1,75 @@
 # quadgrid
-An endless, gently irregular grid of four-sided cells, as a Stet package.
+An endless, gently irregular grid of four-sided cells, for villages and game boards that want square tiles without the stiffness of graph paper. From a seed, it fills hexagonal patches with triangles, merges random pairs, splits every shape into cells, and nudges the corners toward squareness. The nudging runs across the patches' borders, so they leave no straight seams.
+
+## Start
+Add it to a Stet project with `stet add PATH/TO/THIS/FOLDER grids/quadgrid`.
+
+```stet
+import grids/quadgrid { Grid }
+import vectors { vec2 }
+
+fn main() {
+  var grid = Grid(7)  // 7 is the seed.
+
+  cell = grid.cell_at(vec2(1234.5, -678.9))
+  patch = grid.patch(grid.patch_of(cell.id))
+  Console.print("{cell.id} is one of {patch.size} cells in its patch")
+  Console.print("its neighbors are {grid.neighbors(cell.id)}")
+
+  // Lay a road along a row. Turning each tile puts the bottom of its artwork on the row's exit.
+  for exit in grid.row(cell.id.side(0), 5).exits {
+    tile = grid.cell(exit.cell).quad.turned(exit.index)
+    Console.print("road from {tile.bend(vec2(0.5, 1.0))} to {tile.bend(vec2(0.5, 0.0))}")
+  }
+}
+```
+
+demo/main.stet draws a whole village:
+
+    stet build demo/main.stet -o tmp/village
+    tmp/village 7 > tmp/village.svg
+
+## Calls
+A cell is about one unit across, so scale points to suit your world. A `Cell` has an `id`, the ids of its four `corners`, and a `quad` with their positions. They go counterclockwise if y points up, and `id.side(i)` runs from corner i to the next.
+
+| Call | What it gives |
+|-|-|
+| `grid.patch(patch_id)` | The cells of a patch. Start at `PatchId { q: 0, r: 0 }`, and grow by its `neighbors()`. |
+| `grid.cell(id)`, `grid.cell_at(point)` | One cell, by its id or by a point in it |
+| `grid.has(id)`, `grid.patch_of(id)` | Whether the grid has a cell, and which patch does |
+| `grid.neighbors(id)` | The cells beyond its four sides |
+| `grid.across(side)` | The same side, as the cell beyond has it |
+| `grid.cells_around(corner_id)` | The three to six cells that meet at a corner |
+| `grid.row(side, max_cells)` | The row that leaves by a side: its `exits`, its `cells()`, and whether it `is_loop`. `side.opposite()` goes the other way. |
+| `quad.bend(art)`, `quad.unbend(point)` | Where a point of artwork in the unit square lands, and the reverse. Slanted lines curve, so bend several points along one. |
+| `quad.turned(n)`, `quad.center()`, `quad.area()` | The shape with its artwork standing on side n, its middle and its size |
+
+A grid's calls fail with a `Problem` for an id that the grid doesn't have, or a place outside its range, which is about two billion units each way.
+
+Ids work as Map keys, and can be saved as JSON or bytes. Save the seed and options with them, and not the grid. Pass options as in `Grid(7, Options { patch_radius: 3 })`.
+
+| Option | Default | Meaning |
+|-|-|-|
+| `patch_radius` | 4 | Triangles along a patch's side. A patch has about 13 × radius² cells. Another radius is another grid. |
+| `rounds` | 6 | How often each corner is nudged. It changes no id. |
+| `cache_limit` | 100,000 | How many corners the grid remembers beyond those that its first call needed, before it forgets them all. The default takes about 40 MB. It changes no answer. |
+
+A cell takes roughly 10 µs to make, and a lookup on familiar ground 3 µs. The first lookup in a new place takes about 3 ms, which grows with the cube of `rounds`, to over a second at 50. If you jump around a map of more than 100,000 cells, raise `cache_limit`.
+
+## What's proved
+These hold for every seed and all options, in calls that return.
+- Every cell has four corners and is strictly convex, after any number of rounds. That's proved of the exact positions, which are whole multiples of 2⁻²⁰ of a unit. Turning those into floats is only tested.
+- Two patches put a corner with the same id at the same point, bit for bit, whatever their grids made or forgot before. The cells on the two sides of a side have the same ids for its two corners.
+- A step across a side reaches another cell, and the step back returns to the same side of the same cell. From a cell of the grid, only a step at the very rim of the range can be refused.
+- A row that's returned leaves each cell opposite the side it came in by, and goes on until it closes or has as many cells as you asked for.
+- If `cell_at` returns a cell, the point is in it or on its outline, once it's rounded to 2⁻²⁰ of a unit. The rounding is only tested.
+
+## What's only tested
+- `cell_at` finds a cell for every point in range, and no two cells overlap.
+- Patches are hexagons that have each cell once between them.
+- The pairs are those of a plain shuffle, and the positions those of a plain sweep over a large mesh.
+- Nudging makes cells squarer, on the borders too.
+- `neighbors` and `cells_around` list the right cells.
+- Artwork fills its cell and meets its neighbors', and `unbend` undoes `bend`.
+- A seed gives the grid that it first gave, and saved ids read back.
+- Calls end, and don't panic. Arithmetic and indexes that aren't proved safe are checked at run time.
