@@ -20,3 +20,4 @@
 - A row may cross itself, and then lists that cell twice.
 - An id from another seed or patch radius is refused only if this grid happens not to have it.
 - A patch, a row or a list of neighbors that reaches out of range is refused whole. So is a point that isn't finite.
+- A patch id doesn't know its grid, so its `neighbors()` may be out of range. They're refused only if one wouldn't fit in an Int.

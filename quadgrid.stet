@@ -12,6 +12,7 @@ import ./core/lattice
 import ./core/mesh
 import ./core/pairing { Pairing }
 import ./core/patches
+import ./core/problem
 import ./core/quad
 import ./core/relaxation { Relaxation, cells_stay_convex, relaxed }
 
@@ -25,6 +26,7 @@ pub type Side = ids.Side
 pub type SideIndex = ids.SideIndex
 pub type Point = quad.Point
 pub type Quad = quad.Quad
+pub type Problem = problem.Problem
 
 pub data Options {
   // The number of triangles along a patch's side. A patch has about 13 times its square in cells.
@@ -45,18 +47,6 @@ pub data Cell { id: CellId, corners: [CornerId; 4], quad: Quad }
 pub data Row { exits: List<Side>, is_loop: Bool }
 
 pub fn Row.cells(self) -> List<CellId> { @exits.map(exit => exit.cell) }
-
-pub type Problem = out_of_range | no_such_cell(CellId) | no_such_corner(CornerId)
-
-pub Problem is Shown {
-  fn text(self) -> Text {
-    match self {
-      :out_of_range => "that place is outside the grid's range of about two billion cells each way"
-      :no_such_cell(id) => "{id} isn't a cell of a grid with this seed and patch radius"
-      :no_such_corner(id) => "{id} isn't a corner of a grid with this seed and patch radius"
-    }
-  }
-}
 
 // The methods that give positions edit the grid, but only to remember their work.
 pub type Grid { relaxation: Relaxation, rounds: Size, cache_limit: Size }

@@ -2,6 +2,7 @@
 import bytes { Bytes }
 import json { Json }
 import ./lattice { Direction, Edge, max_coordinate }
+import ./problem { Problem }
 
 // The number of triangles along a patch's side. The largest patch fills most of the grid's range.
 pub type Radius = Int where 1 <= it <= 1 << 29
@@ -12,8 +13,14 @@ pub data PatchId { q: Int, r: Int }
 
 pub PatchId is Json, Bytes
 
-// The six patches that touch this one, counterclockwise.
-pub fn PatchId.neighbors(self) -> List<PatchId> {
+// The six patches that touch this one, counterclockwise. An id doesn't know its grid's range, so
+// this only refuses one with a neighbor that no id could name.
+pub fn PatchId.neighbors(self) -> List<PatchId> fails Problem {
+  claim never panics
+  claim fails == [@q, @r].any(number => number == Int.min_value() or number == Int.max_value())
+
+  (least, most) = (Int.min_value(), Int.max_value())
+  if not (least < @q < most and least < @r < most) { fail :out_of_range }
   Direction.all.map(direction => PatchId { q: @q + direction.dq, r: @r + direction.dr })
 }
 

@@ -25,3 +25,10 @@ test "a patch shares one whole side with each neighbor" (q: i16, r: i16, radius:
   beyond = edges_in(patch, radius).map(edge => patch_of(edge.reversed(), radius))
   for neighbor in patch.neighbors() { expect beyond.count(other => other == neighbor) == radius }
 }
+
+test "a patch at the very end of the numbers has its neighbors refused" {
+  (end, inward) = each((Int.min_value(), 1), (Int.max_value(), -1))
+  (q, r) = each((end, 0), (0, end), (end, end))
+  expect PatchId { q, r }.neighbors() fails :out_of_range
+  expect PatchId { q: end + inward, r: end + inward }.neighbors().size == 6
+}
