@@ -3,6 +3,8 @@
 ## Open questions
 - How endless is "endless"? Positions are 64-bit floats, which can't stay exact forever. The grid
   reaches about two billion cells from the origin in every direction, and refuses anything beyond.
+- How many rounds of nudging may a user ask for? The spec gives no limit, but the cost grows with
+  their cube. At most 200 are allowed, which already takes two minutes and 3.6 GB for one lookup.
 
 ## Rules that must always hold
 1. Every cell has exactly four sides and is convex. A nudge that would spoil that is refused.

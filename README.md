@@ -50,11 +50,13 @@ Ids work as Map keys, and can be saved as JSON or bytes. Save the seed and optio
 
 | Option | Default | Meaning |
 |-|-|-|
-| `patch_radius` | 4 | Triangles along a patch's side. A patch has about 13 × radius² cells. Another radius is another grid. |
-| `rounds` | 6 | How often each corner is nudged. It changes no id. |
+| `patch_radius` | 4 | Triangles along a patch's side, from 1 to 2²⁹. A patch has about 13 × radius² cells. Another radius is another grid. |
+| `rounds` | 6 | How often each corner is nudged, from 0 to 200. It changes no id. |
 | `cache_limit` | 100,000 | How many corners the grid remembers beyond those that its first call needed, before it forgets them all. The default takes about 40 MB. It changes no answer. |
 
-A cell takes roughly 10 µs to make, and a lookup on familiar ground 3 µs. The first lookup in a new place takes about 3 ms, which grows with the cube of `rounds`, to over a second at 50. If you jump around a map of more than 100,000 cells, raise `cache_limit`.
+An option that's outside its range is a mistake, and panics. Check a number from outside with `Rounds.of(n)` or `PatchRadius.of(n)`.
+
+A cell takes roughly 10 µs to make, and a lookup on familiar ground 3 µs. The first lookup in a new place takes about 3 ms, which grows with the cube of `rounds`, to over a second at 50, and to two minutes and 3.6 GB at 200. If you jump around a map of more than 100,000 cells, raise `cache_limit`.
 
 ## What's proved
 These hold for every seed and all options, in calls that return.

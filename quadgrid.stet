@@ -28,11 +28,15 @@ pub type Point = quad.Point
 pub type Quad = quad.Quad
 pub type Problem = problem.Problem
 
+// A first lookup's time and memory grow with the cube of the rounds. At 200 it takes two minutes
+// and 3.6 GB, and far beyond that its recursion runs out of stack.
+pub type Rounds = Int where 0 <= it <= 200
+
 pub data Options {
   // The number of triangles along a patch's side. A patch has about 13 times its square in cells.
   patch_radius: PatchRadius = 4,
   // How often each corner is nudged. This moves corners, and changes no id.
-  rounds: Size = 6,
+  rounds: Rounds = 6,
   // How many corners the grid may remember beyond those that its first call needed. Past that, it
   // forgets them all and starts again. This changes no answer.
   cache_limit: Size = 100_000,
@@ -49,7 +53,7 @@ pub data Row { exits: List<Side>, is_loop: Bool }
 pub fn Row.cells(self) -> List<CellId> { @exits.map(exit => exit.cell) }
 
 // The methods that give positions edit the grid, but only to remember their work.
-pub type Grid { relaxation: Relaxation, rounds: Size, cache_limit: Size }
+pub type Grid { relaxation: Relaxation, rounds: Rounds, cache_limit: Size }
 
 pub fn Grid.new(seed: Int, options: Options = Options {}) -> Grid {
   relaxation = Relaxation(Pairing { seed, radius: options.patch_radius })

@@ -62,6 +62,12 @@ test "patches that are made apart agree on every corner of their border" (
   expect border.size == 2 * sample.patch_radius + 1
 }
 
+// slow/most_rounds.stet tries the most that are allowed.
+test "more rounds than a lookup could finish aren't an option" {
+  expect Rounds.of(each(0, 200)) is not none
+  expect Rounds.of(each(-1, 201, 10_000_000)) is none
+}
+
 test "a grid that forgets gives the same patches" {
   var keeps = Grid(5), forgets = Grid(5, Options { cache_limit: 0 })
   for patch in origin.neighbors() { expect keeps.patch(patch) == forgets.patch(patch) }

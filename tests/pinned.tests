@@ -2,7 +2,7 @@
 // the ids that users have saved name other cells or other places. So mend the code, not the table.
 import codec
 import json
-import quadgrid { Cell, Grid, Options, PatchId, PatchRadius }
+import quadgrid { Cell, Grid, Options, PatchId, PatchRadius, Rounds }
 import sha256
 import vectors { vec2 }
 
@@ -27,7 +27,7 @@ fn fingerprint(grid: Grid, cells: [Cell]) -> Text {
 }
 
 // A patch's cells, in their order.
-fn whole_patch(seed: Int, patch_radius: PatchRadius, rounds: Size, q: Int, r: Int) -> Text {
+fn whole_patch(seed: Int, patch_radius: PatchRadius, rounds: Rounds, q: Int, r: Int) -> Text {
   var grid = Grid(seed, Options { patch_radius, rounds })
   cells = grid.patch(PatchId { q, r })
   fingerprint(grid, cells)
@@ -54,7 +54,7 @@ test whole_patch {
 }
 
 // The cells under a square of points. This also reaches patches that are too large to list.
-fn cells_near(seed: Int, patch_radius: PatchRadius, rounds: Size, x: F64, y: F64) -> Text {
+fn cells_near(seed: Int, patch_radius: PatchRadius, rounds: Rounds, x: F64, y: F64) -> Text {
   var grid = Grid(seed, Options { patch_radius, rounds }), cells = List<Cell>()
   for at in 0..100 {
     cells.push(grid.cell_at(vec2(x + F64(at % 10 - 5), y + F64(at / 10 - 5))))
