@@ -61,7 +61,12 @@ pub fn Grid.new(seed: Int, options: Options = Options {}) -> Grid {
 }
 
 // Whether an id names one of this grid's cells. An id from another seed may, by chance.
-pub fn Grid.has(self, id: CellId) -> Bool { id.is_in_range() and mesh.is_cell(@pairing(), id) }
+pub fn Grid.has(self, id: CellId) -> Bool {
+  claim never panics except ["deep recursion"]
+  claim terminates
+
+  id.is_in_range() and mesh.is_cell(@pairing(), id)
+}
 
 pub fn Grid.cell(edit self, id: CellId) -> Cell fails Problem {
   claim succeeds == @has(id)
@@ -108,12 +113,18 @@ pub fn Grid.cell_at(edit self, point: Point) -> Cell fails Problem {
 }
 
 pub fn Grid.patch_of(self, id: CellId) -> PatchId fails Problem {
+  claim never panics except ["deep recursion"]
+  claim terminates
+
   @check_cell(id)
   patches.patch_of(ids.first_edge(id), @pairing().radius)
 }
 
 // Steps across a side. The result is the same side, as the cell beyond it has it.
 pub fn Grid.across(self, side: Side) -> Side fails Problem {
+  claim never panics except ["deep recursion"]
+  claim terminates
+
   @check_cell(side.cell)
   beyond = mesh.across(@pairing(), side)
   if not beyond.cell.is_in_range() { fail :out_of_range }
@@ -122,6 +133,9 @@ pub fn Grid.across(self, side: Side) -> Side fails Problem {
 
 // The cells beyond sides 0, 1, 2 and 3.
 pub fn Grid.neighbors(self, id: CellId) -> [CellId; 4] fails Problem {
+  claim never panics except ["deep recursion"]
+  claim terminates
+
   [
     @across(id.side(0)).cell,
     @across(id.side(1)).cell,
@@ -134,6 +148,8 @@ pub fn Grid.neighbors(self, id: CellId) -> [CellId; 4] fails Problem {
 // it came in by. It stops when it closes, or has `max_cells` cells. For the other way along the
 // same row, pass `start.opposite()`.
 pub fn Grid.row(self, start: Side, max_cells: Size) -> Row fails Problem {
+  claim never panics except ["deep recursion"]
+  claim terminates
   claim if succeeds { result.exits.size <= max_cells }
   claim if succeeds and max_cells > 0 { result.exits.first() == start }
   claim if succeeds { @runs_straight(result.exits) }
@@ -164,6 +180,9 @@ pub fn Grid.row(self, start: Side, max_cells: Size) -> Row fails Problem {
 
 // The three to six cells that meet at a corner, counterclockwise.
 pub fn Grid.cells_around(self, corner: CornerId) -> List<CellId> fails Problem {
+  claim never panics except ["deep recursion"]
+  claim terminates
+
   if not lattice.is_in_range(corner.q, corner.r) { fail :out_of_range }
   cells = mesh.sides_from(@pairing(), corner).map(side => side.cell)
   if cells.is_empty() { fail :no_such_corner(corner) }

@@ -50,4 +50,4 @@ pub fn Edge.undirected(self) -> Edge {
 }
 
 // Whether steps from this edge are far from overflowing. The grid's range is well inside this.
-pub spec fn Edge.has_headroom(self) -> Bool { @q.abs() < 1 << 40 and @r.abs() < 1 << 40 }
+pub fn Edge.has_headroom(self) -> Bool { -1 << 40 < @q < 1 << 40 and -1 << 40 < @r < 1 << 40 }

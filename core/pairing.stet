@@ -18,6 +18,9 @@ fn Pairing.wins(self, edge: Edge) -> Bool {
     every rival in rivals(edge) { @rank(rival) >= @rank(edge) or not @wins(rival) }
   }
 
+  // This keeps the steps below from overflowing. Ranks run out long before a chain of rivals could
+  // get this far from the grid's range, so it changes no cell.
+  if not edge.has_headroom() { return false }
   rank = @rank(edge)
   for rival in rivals(edge) {
     // allow(deep-input): n levels take n hashes in falling order, which is as rare as 1 in n!.
