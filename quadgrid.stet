@@ -150,28 +150,41 @@ pub fn Grid.neighbors(self, id: CellId) -> [CellId; 4] fails Problem {
 pub fn Grid.row(self, start: Side, max_cells: Size) -> Row fails Problem {
   claim never panics except ["deep recursion"]
   claim terminates
-  claim if succeeds { result.exits.size <= max_cells }
+  claim if @has(start.cell) and @stays_in_range(start, max_cells) { succeeds }
+  claim if succeeds {
+    @has(start.cell) and every exit in result.exits { @has(exit.cell) }
+  }
+
   claim if succeeds and max_cells > 0 { result.exits.first() == start }
   claim if succeeds { @runs_straight(result.exits) }
+  claim if succeeds { result.exits.size <= max_cells }
+  claim if succeeds { result.is_loop or result.exits.size == max_cells }
+
+  // It never goes round twice, and it's a loop exactly when its last exit leads back to the start.
+  claim if succeeds { result.exits.all_distinct(side => side) }
   claim if succeeds {
-    if result.is_loop {
-      result.exits.last() is some(last) and @leads_to(last, start)
-    } else {
-      result.exits.size == max_cells
-    }
+    result.is_loop == (result.exits.last() is some(last) and @leads_to(last, start))
   }
 
   @check_cell(start.cell)
   var exits = List<Side>(), exit = start
   while exits.size < max_cells {
     invariant if exits.last() is some(last) {
-      exits[0] == start and @leads_to(last, exit)
+      exits[0] == start and @leads_to(last, exit) and exit != start
     } else {
       exit == start
     }
 
+    invariant exit == @exit_after(start, exits.size) and mesh.is_cell(@pairing(), exit.cell)
+    invariant @runs_straight(exits) and every earlier in exits { @has(earlier.cell) }
+    invariant exits.all_distinct(side => side)
+
+    // Only the cells that are listed have to be in range, and not the one after them.
+    if not exit.cell.is_in_range() { fail :out_of_range }
+    proof only_the_start_comes_again(self, exits, exit)
+    proof mesh.crossing_back_returns(@pairing(), exit)
     exits.push(exit)
-    exit = @across(exit).opposite()
+    exit = mesh.across(@pairing(), exit).opposite()
     if exit == start { return Row { exits, is_loop: true } }
   }
 
@@ -279,6 +292,18 @@ spec fn Grid.runs_straight(self, exits: [Side]) -> Bool {
   every at in 1..exits.size { @leads_to(exits[at - 1], exits[at]) }
 }
 
+// The side by which a row leaves its cell, some steps after its start. A loop goes round forever,
+// and a row that leaves the range stays where it left.
+spec fn Grid.exit_after(self, start: Side, steps: Int) -> Side {
+  if steps <= 0 { return start }
+  before = @exit_after(start, steps - 1)
+  if before.cell.is_in_range() { mesh.across(@pairing(), before).opposite() } else { before }
+}
+
+spec fn Grid.stays_in_range(self, start: Side, cell_count: Int) -> Bool {
+  every steps in 0..cell_count { @exit_after(start, steps).cell.is_in_range() }
+}
+
 // A step from any cell but the very last ones in range succeeds, and so does the step back.
 pub proof fn stepping_back_returns(grid: Grid, side: Side) {
   spec reach = max(side.cell.q.abs(), side.cell.r.abs())
@@ -289,5 +314,21 @@ pub proof fn stepping_back_returns(grid: Grid, side: Side) {
 
   if side.cell.is_in_range() and mesh.is_cell(grid.pairing(), side.cell) returns true {
     mesh.crossing_back_returns(grid.pairing(), side)
+  }
+}
+
+// Every exit but the first has just one exit that leads to it, so a row can't join itself midway.
+proof fn only_the_start_comes_again(grid: Grid, exits: [Side], next: Side) {
+  require grid.runs_straight(exits), exits.all_distinct(side => side)
+  require every exit in exits { grid.has(exit.cell) }
+  require if exits.last() is some(last) { grid.leads_to(last, next) and next != exits[0] }
+  claim not exits.has(next)
+
+  if exits.find(next) is some(at) {
+    (earlier, last) = (exits[at - 1], exits[exits.size - 1])
+    prove grid.leads_to(earlier, next)
+    mesh.crossing_back_returns(grid.pairing(), earlier)
+    mesh.crossing_back_returns(grid.pairing(), last)
+    prove earlier == last
   }
 }

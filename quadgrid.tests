@@ -206,9 +206,21 @@ test "a row that closes is a loop if all of it fits" {
   rows = grid.patch(origin).map(cell => grid.row(cell.id.side(0), 200))
   ring = rows.filter(row => row.is_loop)[0]
   (start, size) = (ring.exits[0], ring.exits.size)
-  expect grid.row(start, size) == ring
+  expect grid.row(start, each(size, size + 1, 3 * size)) == ring
   expect grid.row(start, size - 1) == Row { exits: ring.exits[..size - 1], is_loop: false }
   expect grid.row(start, 0) == Row { exits: [], is_loop: false }
+}
+
+test "a row is refused only if a cell that it would list is out of range" {
+  grid = Grid(7)
+  start = CellId { q: 1 << 30, r: 0, direction: :east }.side(1)
+  expect grid.row(start, 1) == Row { exits: [start], is_loop: false }
+  expect grid.row(start, 2) fails :out_of_range
+
+  inward = grid.row(start.opposite(), 3)
+  outward = inward.exits[2].opposite()
+  expect grid.row(outward, 3).cells() == inward.cells().reversed()
+  expect grid.row(outward, 4) fails :out_of_range
 }
 
 test "a point of a cell's artwork is found in that cell" (sample: Sample, x: u8, y: u8) {
