@@ -1,5 +1,5 @@
 // Laws about several calls of the public methods. This file is only here to be proved.
-import ./quadgrid { Grid, PatchId }
+import ./quadgrid { Cell, Grid, Options, PatchId, Point, Side, SideIndex }
 
 // Any two patches put a corner that they share at the same point, bit for bit, whatever their
 // grids have made or forgotten before.
@@ -20,10 +20,45 @@ pub fn patches_agree(
   )
 }
 
-spec fn agree_on_corners(a: quadgrid.Cell, b: quadgrid.Cell) -> Bool {
+spec fn agree_on_corners(a: Cell, b: Cell) -> Bool {
   every i in 0..4 {
     every j in 0..4 {
       if a.corners[i] == b.corners[j] { identical(a.quad.corners[i], b.quad.corners[j]) }
     }
   }
+}
+
+// The cells on the two sides of a side both have its two corners, with the same ids and points.
+pub fn neighbors_meet(edit grid: Grid, side: Side) -> ProofOnly<Bool> {
+  claim succeeds == ((old grid).across(side) succeeds)
+  claim if succeeds { result }
+
+  beyond = grid.across(side)
+  ours = grid.cell(side.cell)
+  theirs = grid.cell(beyond.cell)
+  proof_only(
+    is_same_corner(ours, side.index, theirs, (beyond.index + 1) % 4)
+      and is_same_corner(ours, (side.index + 1) % 4, theirs, beyond.index)
+  )
+}
+
+spec fn is_same_corner(a: Cell, i: SideIndex, b: Cell, j: SideIndex) -> Bool {
+  a.corners[i] == b.corners[j] and identical(a.quad.corners[i], b.quad.corners[j])
+}
+
+// A cell that one grid gave for a point is the very cell that a new grid gives for its id, if they
+// were made with the same seed, patch radius and rounds.
+pub fn saved_id_names_its_cell(
+  edit used: Grid,
+  point: Point,
+  seed: Int,
+  options: Options,
+  cache_limit: Size,
+) -> ProofOnly<Bool> {
+  claim if (old used).is_like(Grid(seed, options)) { succeeds and result }
+
+  saved = used.cell_at(point) catch _ { return proof_only(true) }
+  var fresh = Grid(seed, Options { ..options, cache_limit })
+  again = fresh.cell(saved.id)
+  proof_only(identical(again, saved))
 }

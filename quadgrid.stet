@@ -124,8 +124,16 @@ pub fn Grid.patch_of(self, id: CellId) -> PatchId fails Problem {
 pub fn Grid.across(self, side: Side) -> Side fails Problem {
   claim never panics except ["deep recursion"]
   claim terminates
+  claim succeeds == (@has(side.cell) and mesh.across(@pairing(), side).cell.is_in_range())
+  claim if succeeds {
+    result == mesh.across(@pairing(), side) and @has(result.cell)
+  }
+
+  claim if succeeds { @are_one_side(side, result) }
 
   @check_cell(side.cell)
+  proof mesh.crossing_back_returns(@pairing(), side)
+  proof mesh.neighbors_share_corners(@pairing(), side)
   beyond = mesh.across(@pairing(), side)
   if not beyond.cell.is_in_range() { fail :out_of_range }
   beyond
@@ -135,6 +143,10 @@ pub fn Grid.across(self, side: Side) -> Side fails Problem {
 pub fn Grid.neighbors(self, id: CellId) -> [CellId; 4] fails Problem {
   claim never panics except ["deep recursion"]
   claim terminates
+  claim succeeds == every index in 0..4 { @across(id.side(index)) succeeds }
+  claim if succeeds {
+    every index in 0..4 { result[index] == @across(id.side(index)).cell }
+  }
 
   [
     @across(id.side(0)).cell,
@@ -211,9 +223,8 @@ fn Grid.check_cell(self, id: CellId) fails Problem {
 }
 
 fn Grid.make_cell(edit self, id: CellId) -> Cell {
-  proved require id.is_in_range(), mesh.is_cell(@pairing(), id) returns _, @has(id)
-  claim result.id == id and result.corners == mesh.corners(@pairing(), id)
-  claim @is_true_to(result) and @is_convex_at(result.corners)
+  proved require @has(id)
+  claim result.id == id and @is_true_to(result) and @is_convex_at(result.corners)
   claim @is_like(old self)
 
   corners = mesh.corners(@pairing(), id)
@@ -264,11 +275,20 @@ pub spec fn Grid.is_like(self, other: Grid) -> Bool {
 // Where a corner belongs, which depends on nothing that the grid remembers.
 spec fn Grid.place_of(self, corner: CornerId) -> Spot { relaxed(@pairing(), corner, @rounds) }
 
-// Whether each of a cell's corners is where it belongs.
+pub spec fn Grid.corners_of(self, id: CellId) -> [CornerId; 4] { mesh.corners(@pairing(), id) }
+
+// Whether a cell is one of the grid's, with the corners that go with its id, each where it belongs.
 pub spec fn Grid.is_true_to(self, cell: Cell) -> Bool {
-  every at in 0..4 {
+  @has(cell.id) and cell.corners == @corners_of(cell.id) and every at in 0..4 {
     identical(cell.quad.corners[at], to_point(@place_of(cell.corners[at])))
   }
+}
+
+// Whether two sides run between the same two corners, in opposite ways.
+spec fn Grid.are_one_side(self, one: Side, other: Side) -> Bool {
+  (ours, theirs) = (@corners_of(one.cell), @corners_of(other.cell))
+  ours[one.index] == theirs[(other.index + 1) % 4]
+    and ours[(one.index + 1) % 4] == theirs[other.index]
 }
 
 pub spec fn Grid.is_convex_at(self, corners: [CornerId; 4]) -> Bool {
