@@ -1,5 +1,5 @@
 // Laws about several calls of the public methods. This file is only here to be proved.
-import ./quadgrid { Cell, Grid, Options, PatchId, Point, Side, SideIndex }
+import ./quadgrid { Cell, CellId, Grid, Options, PatchId, Point, Side, SideIndex }
 
 // Any two patches put a corner that they share at the same point, bit for bit, whatever their
 // grids have made or forgotten before.
@@ -61,4 +61,13 @@ pub fn saved_id_names_its_cell(
   var fresh = Grid(seed, Options { ..options, cache_limit })
   again = fresh.cell(saved.id)
   proof_only(identical(again, saved))
+}
+
+// A patch lists a cell once if `patch_of` names that patch, and otherwise not at all.
+pub fn cell_is_in_one_patch(edit grid: Grid, id: CellId, patch: PatchId) -> ProofOnly<Bool> {
+  claim if succeeds { result }
+
+  is_its_own = grid.patch_of(id) == patch
+  cells = grid.patch(patch)
+  proof_only(cells.count(cell => cell.id == id) == if is_its_own { 1 } else { 0 })
 }

@@ -86,12 +86,25 @@ pub fn Grid.patch(edit self, id: PatchId) -> List<Cell> fails Problem {
     every cell in result { @is_true_to(cell) and @is_convex_at(cell.corners) }
   }
 
+  // It lists each of the patch's cells once, and no others.
+  claim if succeeds {
+    every cell_id: CellId {
+      result.any(cell => cell.id == cell_id) == (@has(cell_id) and @is_in_patch(cell_id, id))
+    }
+  }
+
+  claim if succeeds { result.all_distinct(cell => cell.id) }
   claim @is_like(old self)
 
   if not patches.is_in_range(id, @pairing().radius) { fail :out_of_range }
   @relaxation.trim(@cache_limit)
   var cells = List<Cell>()
-  for cell in mesh.cells_in(@pairing(), id) { cells.push(@make_cell(cell)) }
+  cell_ids = mesh.cells_in(@pairing(), id)
+  for done, cell_id in cell_ids {
+    invariant cells.size == done and every at, cell in cells { cell.id == cell_ids[at] }
+
+    cells.push(@make_cell(cell_id))
+  }
 
   cells
 }
@@ -115,8 +128,18 @@ pub fn Grid.cell_at(edit self, point: Point) -> Cell fails Problem {
 pub fn Grid.patch_of(self, id: CellId) -> PatchId fails Problem {
   claim never panics except ["deep recursion"]
   claim terminates
+  claim succeeds == @has(id)
+  claim if succeeds {
+    every patch: PatchId { (patch == result) == @is_in_patch(id, patch) }
+  }
 
   @check_cell(id)
+  prove every patch: PatchId {
+    (patches.patch_of(ids.first_edge(id), @pairing().radius) == patch) == @is_in_patch(id, patch)
+  } by {
+    patches.patches_are_hexagons(patch, @pairing().radius, ids.first_edge(id))
+  }
+
   patches.patch_of(ids.first_edge(id), @pairing().radius)
 }
 
@@ -274,6 +297,11 @@ pub spec fn Grid.is_like(self, other: Grid) -> Bool {
 
 // Where a corner belongs, which depends on nothing that the grid remembers.
 spec fn Grid.place_of(self, corner: CornerId) -> Spot { relaxed(@pairing(), corner, @rounds) }
+
+// Whether a cell is cut from a triangle of a patch's hexagon.
+pub spec fn Grid.is_in_patch(self, id: CellId, patch: PatchId) -> Bool {
+  mesh.is_in_patch(@pairing(), id, patch)
+}
 
 pub spec fn Grid.corners_of(self, id: CellId) -> [CornerId; 4] { mesh.corners(@pairing(), id) }
 

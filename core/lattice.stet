@@ -17,7 +17,7 @@ pub table Direction | dq: Int | dr: Int {
   south_east        | 1       | -1
 }
 
-table left_of(direction: Direction) -> Direction {
+pub table left_of(direction: Direction) -> Direction {
   :east       => :north_east
   :north_east => :north_west
   :north_west => :west

@@ -10,11 +10,20 @@ import ./patches { PatchId }
 pub fn is_cell(pairing: Pairing, cell: CellId) -> Bool { not pairing.removes(first_edge(cell)) }
 
 pub fn cells_in(pairing: Pairing, patch: PatchId) -> List<CellId> {
-  claim if patches.is_in_range(patch, pairing.radius) {
-    every cell in result { cell.is_in_range() and is_cell(pairing, cell) }
+  proved require patches.is_in_range(patch, pairing.radius)
+  claim every cell in result { cell.is_in_range() }
+  claim every cell: CellId {
+    result.has(cell) == (is_in_patch(pairing, cell, patch) and is_cell(pairing, cell))
   }
 
+  claim result.all_distinct(cell => cell)
+
   patches.edges_in(patch, pairing.radius).map(cell_left_of).filter(cell => is_cell(pairing, cell))
+}
+
+// A cell goes with the triangle that's on the left of its first edge.
+pub spec fn is_in_patch(pairing: Pairing, cell: CellId, patch: PatchId) -> Bool {
+  patches.holds_triangle(patch, pairing.radius, first_edge(cell))
 }
 
 // The next edge around a vertex that's still there. Two in a row are never removed.

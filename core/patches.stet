@@ -1,4 +1,6 @@
 // Divides the lattice's triangles among hexagonal patches.
+part proofs/patches
+
 import bytes { Bytes }
 import json { Json }
 import ./lattice { Direction, Edge, max_coordinate }
@@ -57,23 +59,44 @@ pub fn is_in_range(patch: PatchId, radius: Radius) -> Bool {
 
 // Every edge that has one of the patch's triangles on its left, from south to north.
 pub fn edges_in(patch: PatchId, radius: Radius) -> List<Edge> {
-  claim if is_in_range(patch, radius) {
-    every edge in result {
-      edge.q.abs() <= max_coordinate and edge.r.abs() <= max_coordinate
-    }
-  }
+  proved require is_in_range(patch, radius)
+  claim every edge in result { lattice.is_in_range(edge.q, edge.r) }
+  claim every edge: Edge { result.has(edge) == holds_triangle(patch, radius, edge) }
+  claim result.all_distinct(edge => edge)
 
   center = center_of(patch, radius)
   (center_q, center_r) = (Int(center.0), Int(center.1))
   var edges = List<Edge>()
-  for r in center_r - radius..=center_r + radius {
-    for q in center_q - radius..=center_q + radius {
-      for direction in Direction.all {
+  for r in center_r - radius..center_r + radius + 1 {
+    invariant lists_those_before(edges, patch, radius, r, center_q - radius, 0)
+
+    for q in center_q - radius..center_q + radius + 1 {
+      invariant lists_those_before(edges, patch, radius, r, q, 0)
+
+      for turn, direction in Direction.all {
+        invariant lists_those_before(edges, patch, radius, r, q, turn)
+
         edge = Edge { q, r, direction }
+        proof patches_are_hexagons(patch, radius, edge)
         if patch_of(edge, radius) == patch { edges.push(edge) }
       }
     }
   }
 
   edges
+}
+
+// Whether the triangle on an edge's left is in a patch's hexagon.
+pub spec fn holds_triangle(patch: PatchId, radius: Int, edge: Edge) -> Bool {
+  (first, second) = (edge.direction, lattice.left_of(edge.direction))
+  holds_vertex(patch, radius, edge.q, edge.r)
+    and holds_vertex(patch, radius, edge.q + first.dq, edge.r + first.dr)
+    and holds_vertex(patch, radius, edge.q + second.dq, edge.r + second.dr)
+}
+
+// Whether a vertex is at most `radius` steps from a patch's central one.
+spec fn holds_vertex(patch: PatchId, radius: Int, q: Int, r: Int) -> Bool {
+  east = q - radius * (patch.q - patch.r)
+  north = r - radius * (patch.q + 2 * patch.r)
+  east.abs() <= radius and north.abs() <= radius and (east + north).abs() <= radius
 }
