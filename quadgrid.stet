@@ -230,8 +230,23 @@ pub fn Grid.row(self, start: Side, max_cells: Size) -> Row fails Problem {
 pub fn Grid.cells_around(self, corner: CornerId) -> List<CellId> fails Problem {
   claim never panics except ["deep recursion"]
   claim terminates
+  claim if succeeds {
+    every id: CellId { result.has(id) == @has_corner(id, corner) }
+  }
+
+  claim if succeeds { 3 <= result.size <= 6 and result.all_distinct(id => id) }
+  claim if succeeds {
+    every at, id in result { @follows_around(corner, id, result[(at + 1) % result.size]) }
+  }
+
+  // It only refuses a corner at the very rim of the range, or one that no cell has.
+  claim if fails and max(corner.q.abs(), corner.r.abs()) < lattice.max_coordinate - 1 {
+    every id: CellId { not @has_corner(id, corner) }
+  }
 
   if not lattice.is_in_range(corner.q, corner.r) { fail :out_of_range }
+  proof mesh.sides_make_a_ring(@pairing(), corner)
+  proof mesh.ring_misses_no_cell(@pairing(), corner)
   cells = mesh.sides_from(@pairing(), corner).map(side => side.cell)
   if cells.is_empty() { fail :no_such_corner(corner) }
   if not cells.all(cell => cell.is_in_range()) { fail :out_of_range }
@@ -304,6 +319,19 @@ pub spec fn Grid.is_in_patch(self, id: CellId, patch: PatchId) -> Bool {
 }
 
 pub spec fn Grid.corners_of(self, id: CellId) -> [CornerId; 4] { mesh.corners(@pairing(), id) }
+
+spec fn Grid.has_corner(self, id: CellId, corner: CornerId) -> Bool {
+  @has(id) and @corners_of(id).has(corner)
+}
+
+// Whether one cell comes just after another, counterclockwise about a corner. It's then beyond the
+// side that ends at that corner.
+spec fn Grid.follows_around(self, corner: CornerId, id: CellId, next: CellId) -> Bool {
+  any index in 0..4 {
+    @corners_of(id)[index] == corner
+      and mesh.across(@pairing(), id.side((index + 3) % 4)).cell == next
+  }
+}
 
 // Whether a cell is one of the grid's, with the corners that go with its id, each where it belongs.
 pub spec fn Grid.is_true_to(self, cell: Cell) -> Bool {

@@ -32,6 +32,9 @@ pub Side is Json, Bytes
 
 pub fn CellId.is_in_range(self) -> Bool { lattice.is_in_range(@q, @r) }
 
+pub spec fn CellId.has_headroom(self) -> Bool { lattice.has_headroom(@q, @r) }
+pub spec fn CornerId.has_headroom(self) -> Bool { lattice.has_headroom(@q, @r) }
+
 pub fn CellId.side(self, index: SideIndex) -> Side { Side { cell: self, index } }
 
 // The side of the same cell that doesn't touch this one.

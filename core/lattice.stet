@@ -7,6 +7,9 @@ pub fn is_in_range(q: Int, r: Int) -> Bool {
   -max_coordinate <= q <= max_coordinate and -max_coordinate <= r <= max_coordinate
 }
 
+// Whether steps from a vertex are far from overflowing. The grid's range is well inside this.
+pub fn has_headroom(q: Int, r: Int) -> Bool { -1 << 40 < q < 1 << 40 and -1 << 40 < r < 1 << 40 }
+
 // Counterclockwise from east, with the step that each takes in the lattice's coordinates.
 pub table Direction | dq: Int | dr: Int {
   east              | 1       | 0
@@ -49,5 +52,4 @@ pub fn Edge.undirected(self) -> Edge {
   if @direction is :east | :north_east | :north_west { self } else { @reversed() }
 }
 
-// Whether steps from this edge are far from overflowing. The grid's range is well inside this.
-pub fn Edge.has_headroom(self) -> Bool { -1 << 40 < @q < 1 << 40 and -1 << 40 < @r < 1 << 40 }
+pub fn Edge.has_headroom(self) -> Bool { has_headroom(@q, @r) }

@@ -1,5 +1,7 @@
 // Splits triangles and merged pairs into four-sided cells, and says which of them touch.
 // Nothing here depends on where the corners are.
+part proofs/mesh
+
 import ./ids {
   CellId, CornerId, Side, cell_left_of, center_left_of, first_edge, middle_of, start_of,
 }
@@ -107,38 +109,4 @@ fn around_center(pairing: Pairing, edge: Edge) -> List<Side> {
 pub fn corners_after(pairing: Pairing, side: Side) -> [CornerId; 3] {
   all = corners(pairing, side.cell)
   [all[(side.index + 1) % 4], all[(side.index + 2) % 4], all[(side.index + 3) % 4]]
-}
-
-pub proof fn crossing_back_returns(pairing: Pairing, side: Side) {
-  require side.cell.is_in_range(), is_cell(pairing, side.cell)
-  claim is_cell(pairing, across(pairing, side).cell)
-  claim across(pairing, side).cell != side.cell
-  claim across(pairing, across(pairing, side)) == side
-
-  edge = first_edge(side.cell)
-  pairs_are_apart(pairing, edge.left())
-  pairs_are_apart(pairing, edge.right().right())
-  pairs_are_apart(pairing, edge.reversed().right().right())
-}
-
-pub proof fn neighbors_share_corners(pairing: Pairing, side: Side) {
-  require side.cell.is_in_range(), is_cell(pairing, side.cell)
-
-  spec beyond = across(pairing, side)
-  spec ours = corners(pairing, side.cell)
-  spec theirs = corners(pairing, beyond.cell)
-  claim ours[side.index] == theirs[(beyond.index + 1) % 4]
-  claim ours[(side.index + 1) % 4] == theirs[beyond.index]
-
-  edge = first_edge(side.cell)
-  pairs_are_apart(pairing, edge.next().next())
-  cases side.index, side.cell.direction
-}
-
-pub proof fn corner_knows_its_cells(pairing: Pairing, side: Side) {
-  require side.cell.is_in_range(), is_cell(pairing, side.cell)
-  claim sides_from(pairing, corners(pairing, side.cell)[side.index]).has(side)
-
-  pairs_are_apart(pairing, first_edge(side.cell).left())
-  cases side.index, side.cell.direction
 }

@@ -58,6 +58,6 @@ fn mix(hash: u64, number: Int) -> u64 {
 
 // No triangle is merged twice.
 pub proof fn pairs_are_apart(pairing: Pairing, edge: Edge) {
-  require edge.has_headroom()
+  require edge.q.abs() < 1 << 62, edge.r.abs() < 1 << 62
   claim not (pairing.removes(edge) and pairing.removes(edge.left()))
 }
