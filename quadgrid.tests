@@ -2,8 +2,9 @@ import vectors { vec2 }
 
 const origin = PatchId { q: 0, r: 0 }
 
-type SmallRadius = Int where 1 <= it <= 3
-type FewRounds = Int where 0 <= it <= 3
+// These go a little past the defaults.
+type SmallRadius = Int where 1 <= it <= 5
+type FewRounds = Int where 0 <= it <= 8
 
 // A grid that's quick to make, and one of its patches, which may be millions of cells away.
 data Sample { seed: Int, patch_radius: SmallRadius, rounds: FewRounds, q: i16, r: i16 }

@@ -1,0 +1,123 @@
+// Every point is in exactly one cell. This uses only the public calls, and a geometry of its own.
+import quadgrid { Cell, CellId, Grid, Options, Point }
+import vectors { vec2 }
+
+type Radius = Int where 1 <= it <= 12
+type FewRounds = Int where 0 <= it <= 8
+
+// A place up to 1.4 billion units along each axis, which is in range.
+data Place { x: i32, y: i32 }
+
+fn Place.point(self) -> Point { vec2(F64(@x), F64(@y)) * 0.65 }
+
+fn ticks(distance: F64) -> i128 {
+  i128((distance * 1_048_576.0).round().to_int() else panic("it's in range"))
+}
+
+// Whether a cell has a point strictly inside it, once that's moved a hair to the east and a far
+// smaller one to the north.
+fn has_point(cell: Cell, point: Point) -> Bool {
+  scale: i128 = 1 << 30
+  [0, 1, 2, 3].all(at => {
+    (a, b) = (cell.quad.corners[at], cell.quad.corners[(at + 1) % 4])
+    x = (ticks(point.x) - ticks(a.x)) * scale * scale + scale
+    y = (ticks(point.y) - ticks(a.y)) * scale * scale + 1
+    (ticks(b.x) - ticks(a.x)) * y > (ticks(b.y) - ticks(a.y)) * x
+  })
+}
+
+// The cells that are at most five steps from one, without those that are out of range.
+fn cells_near(edit grid: Grid, id: CellId) -> List<Cell> {
+  var reached = Set.of([id])
+  for _ in 0..5 {
+    for each in reached.keys() {
+      for index in 0..4 {
+        beyond = grid.across(each.side(index)) catch :out_of_range { continue }
+        reached.add(beyond.cell)
+      }
+    }
+  }
+
+  var cells = List<Cell>()
+  for each in reached { cells.push(grid.cell(each)) }
+  cells
+}
+
+// A cell's corners and the middles of its sides, and the points one tick from those.
+fn hard_points(cell: Cell) -> List<Point> {
+  var points = List<Point>()
+  for side in 0..4 {
+    for share in [0.0, 0.5] {
+      point = cell.quad.turned(side).bend(vec2(share, 0.0))
+      for at in 0..9 {
+        points.push(point + vec2(F64(at % 3 - 1), F64(at / 3 - 1)) / 1_048_576.0)
+      }
+    }
+  }
+
+  points
+}
+
+fn expect_one_owner_near(edit grid: Grid, place: Point) {
+  middle = grid.cell_at(place)
+  nearby = cells_near(edit grid, middle.id)
+  for point in [place] + hard_points(middle) {
+    expect nearby.filter(cell => has_point(cell, point)) == [grid.cell_at(point)]
+  }
+}
+
+test "one cell has each point, and cell_at finds it" (
+  seed: Int,
+  patch_radius: Radius,
+  rounds: FewRounds,
+  place: Place,
+) {
+  var grid = Grid(seed, Options { patch_radius, rounds })
+  expect_one_owner_near(edit grid, place.point())
+}
+
+test "the same holds with the default options" (seed: Int, place: Place) {
+  var grid = Grid(seed)
+  expect_one_owner_near(edit grid, place.point())
+}
+
+test "the same holds after many rounds, when corners have drifted furthest" {
+  var grid = Grid(-3, Options { patch_radius: each(1, 4, 1 << 29), rounds: 20 })
+  expect_one_owner_near(edit grid, vec2(-1e9, 7e8))
+}
+
+test "at the rim, a point is refused only if no cell in range has it" {
+  seed = each(7, -8)
+  var grid = Grid(seed), found = 0, refused = 0
+  (q, r) =
+    each((1 << 30, 0), (-1 << 30, 0), (0, 1 << 30), (-1 << 30, -1 << 30), (1 << 30, -1 << 30))
+  id = [CellId { q, r, direction: :east }, CellId { q, r, direction: :north_east }].filter(
+    either => grid.has(either)
+  )[0]
+  nearby = cells_near(edit grid, id)
+  for at in 0..225 {
+    point = nearby[0].quad.corners[0] + vec2(F64(at % 15 - 7), F64(at / 15 - 7)) * 0.25
+    owners = nearby.filter(cell => has_point(cell, point))
+    if owners.is_empty() {
+      expect grid.cell_at(point) fails :out_of_range
+      refused += 1
+    } else {
+      expect owners == [grid.cell_at(point)]
+      found += 1
+    }
+  }
+
+  expect found > 20 and refused > 20
+}
+
+test "artwork reaches every point of a cell" (seed: Int, x: i16, y: i16) {
+  var grid = Grid(seed)
+  for at in 0..64 {
+    // These are whole ticks, so `cell_at` doesn't round them into another cell.
+    point = vec2(F64(x), F64(y)) / 1024.0 + vec2(F64(at % 8), F64(at / 8)) * 0.375
+    quad = grid.cell_at(point).quad
+    art = quad.unbend(point) else panic("some point of the artwork lands there")
+    expect (art - 0.5).max_abs_component() <= 0.5 + 1e-12
+    expect (quad.bend(art) - point).length() < 1e-12
+  }
+}
