@@ -6,7 +6,7 @@
 
 pub module
 
-import ./core/geometry { Spot, is_convex, is_within, to_point, to_spot }
+import ./core/geometry { Spot, encloses, is_convex, to_point, to_spot }
 import ./core/ids
 import ./core/lattice
 import ./core/mesh
@@ -352,10 +352,11 @@ pub spec fn Grid.is_convex_at(self, corners: [CornerId; 4]) -> Bool {
   is_convex(@place_of(a), @place_of(b), @place_of(c), @place_of(d))
 }
 
+// Whether a spot is in the cell with these corners. On a side or a corner, it counts as a hair to
+// the east, or on a level side, to the north.
 spec fn Grid.covers(self, corners: [CornerId; 4], spot: Spot) -> Bool {
-  every at in 0..4 {
-    is_within(@place_of(corners[at]), @place_of(corners[(at + 1) % 4]), spot)
-  }
+  [a, b, c, d] = corners
+  encloses(@place_of(a), @place_of(b), @place_of(c), @place_of(d), spot)
 }
 
 // Whether crossing one side enters the cell of another, at the far end from it.

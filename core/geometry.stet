@@ -66,9 +66,7 @@ pub spec fn is_convex(a: Spot, b: Spot, c: Spot, d: Spot) -> Bool {
 
 // The sides of a cell that a spot is beyond. There are none if it's in the cell.
 pub fn sides_facing(cell: [Spot; 4], spot: Spot) -> List<Int> {
-  claim if result.is_empty() {
-    every at in 0..4 { is_within(cell[at], cell[(at + 1) % 4], spot) }
-  }
+  claim result.is_empty() == encloses(cell[0], cell[1], cell[2], cell[3], spot)
 
   [0, 1, 2, 3].filter(at => is_beyond(cell[at], cell[(at + 1) % 4], spot))
 }
@@ -76,15 +74,24 @@ pub fn sides_facing(cell: [Spot; 4], spot: Spot) -> List<Int> {
 // Whether a spot is outside the side of a cell that runs from a to b. A spot that's on the line
 // counts as a hair to the east of it, or failing that to the north, so exactly one cell gets it.
 fn is_beyond(a: Spot, b: Spot, spot: Spot) -> Bool {
-  claim result or is_within(a, b, spot)
+  claim result == not is_inside(a, b, spot)
 
   (leftness(a, b, spot), a.y - b.y, b.x - a.x) < (0, 0, 0)
 }
 
-// Whether a spot is on the line from a to b, or to its left.
-pub spec fn is_within(a: Spot, b: Spot, spot: Spot) -> Bool {
+// Whether a spot is left of the line from a to b. One that's on the line counts if the left is the
+// east, or for a level line, the north.
+pub spec fn is_inside(a: Spot, b: Spot, spot: Spot) -> Bool {
   opaque
-  (b.x - a.x) * (spot.y - a.y) >= (b.y - a.y) * (spot.x - a.x)
+  left = (b.x - a.x) * (spot.y - a.y) - (b.y - a.y) * (spot.x - a.x)
+  if left != 0 { left > 0 } else if a.y != b.y { a.y > b.y } else { a.x <= b.x }
+}
+
+pub spec fn encloses(a: Spot, b: Spot, c: Spot, d: Spot, spot: Spot) -> Bool {
+  is_inside(a, b, spot)
+    and is_inside(b, c, spot)
+    and is_inside(c, d, spot)
+    and is_inside(d, a, spot)
 }
 
 // Where a corner goes to make its cells squarer, or none if one of them would stop being convex.
