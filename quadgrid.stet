@@ -13,6 +13,7 @@ import ./core/mesh
 import ./core/pairing { Pairing }
 import ./core/patches
 import ./core/problem
+import ./core/proofs/tiling
 import ./core/quad
 import ./core/relaxation { Relaxation, cells_stay_convex, relaxed }
 
@@ -115,12 +116,21 @@ pub fn Grid.cell_at(edit self, point: Point) -> Cell fails Problem {
     to_spot(point) is some(spot) and @covers(result.corners, spot)
   }
 
+  // No other cell has the point, and it's refused only if none has.
+  claim every other: CellId {
+    if to_spot(point) is some(spot) and @has(other) and @covers(@corners_of(other), spot) {
+      succeeds and result.id == other
+    }
+  }
+
+  claim if to_spot(point) is some(spot) and spot.is_within(2_000_000_000) { succeeds }
   claim if succeeds { @is_true_to(result) and @is_convex_at(result.corners) }
   claim @is_like(old self)
 
   spot = to_spot(point) else fail :out_of_range
   @relaxation.trim(@cache_limit)
   id = @find_cell(spot)
+  proof tiling.owner_is_the_only_one(@pairing(), id, @rounds, spot)
   @check_cell(id)
   @make_cell(id)
 }
@@ -274,19 +284,30 @@ fn Grid.make_cell(edit self, id: CellId) -> Cell {
 // Starts near a spot, and crosses every side that the spot is beyond. Taking just one such side at
 // a time could go in circles.
 fn Grid.find_cell(edit self, spot: Spot) -> CellId {
-  claim @covers(mesh.corners(@pairing(), result), spot)
+  proved require spot.is_in_reach()
+  claim result.is_in_reach() and mesh.is_cell(@pairing(), result)
+  claim @covers(@corners_of(result), spot)
   claim @is_like(old self)
 
-  start = mesh.sides_from(@pairing(), geometry.vertex_near(spot))[0].cell
+  vertex = geometry.vertex_near(spot)
+  proof mesh.sides_make_a_ring(@pairing(), vertex)
+  start = mesh.sides_from(@pairing(), vertex)[0].cell
   var reached: List<CellId> = [start], tried = 0
 
   // allow(may-not-terminate): it reaches each cell on the straight line from the start to the spot.
   loop {
+    invariant @is_like(old self)
+    invariant every cell in reached { cell.has_headroom() and mesh.is_cell(@pairing(), cell) }
+
     id = reached[tried]
+    if not id.is_in_reach() { panic("the search stays near its spot") }
     outline = @spots(mesh.corners(@pairing(), id))
     exits = geometry.sides_facing(outline, spot)
     if exits.is_empty() { return id }
     for index in exits {
+      invariant every cell in reached { cell.has_headroom() and mesh.is_cell(@pairing(), cell) }
+
+      proof mesh.crossing_back_returns(@pairing(), id.side(index))
       reached.push_unique(mesh.across(@pairing(), id.side(index)).cell)
     }
 
@@ -379,6 +400,32 @@ spec fn Grid.exit_after(self, start: Side, steps: Int) -> Side {
 
 spec fn Grid.stays_in_range(self, start: Side, cell_count: Int) -> Bool {
   every steps in 0..cell_count { @exit_after(start, steps).cell.is_in_range() }
+}
+
+// Every point within two billion units is in exactly one cell. This doesn't rely on any search.
+pub proof fn every_point_is_in_one_cell(grid: Grid, point: Point) {
+  claim if to_spot(point) is some(spot) and spot.is_within(2_000_000_000) {
+    any id: CellId { grid.is_only_owner(id, spot) }
+  }
+
+  spot = to_spot(point) else return
+  if not spot.is_within(2_000_000_000) { return }
+  tiling.cells_leave_no_gap(grid.pairing(), grid.rounds, spot)
+  prove every id: CellId {
+    if id.is_in_reach()
+        and mesh.is_cell(grid.pairing(), id)
+        and grid.covers(grid.corners_of(id), spot) {
+      grid.is_only_owner(id, spot)
+    }
+  } by {
+    tiling.owner_is_the_only_one(grid.pairing(), id, grid.rounds, spot)
+  }
+}
+
+spec fn Grid.is_only_owner(self, id: CellId, spot: Spot) -> Bool {
+  @has(id) and every other: CellId {
+    if @has(other) { @covers(@corners_of(other), spot) == (other == id) }
+  }
 }
 
 // A step from any cell but the very last ones in range succeeds, and so does the step back.

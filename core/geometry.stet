@@ -8,20 +8,34 @@ pub const ticks_per_unit = 1 << 20
 
 pub data Spot { x: Int, y: Int }
 
+pub spec fn Spot.is_in_reach(self) -> Bool { @x.abs() <= 1 << 53 and @y.abs() <= 1 << 53 }
+
+// Whether a spot is at most some units from the origin.
+pub spec fn Spot.is_within(self, units: Int) -> Bool {
+  @x * @x + @y * @y <= (units * ticks_per_unit).power(2)
+}
+
 // This is exact for every corner in the grid's range.
 pub fn to_point(spot: Spot) -> Vec2<F64> { vec2(F64(spot.x), F64(spot.y)) / F64(ticks_per_unit) }
 
 // The nearest spot to a point, or none if the point isn't finite, or is far beyond the grid's
 // range.
 pub fn to_spot(point: Vec2<F64>) -> Spot? {
+  claim if result is some(spot) { spot.is_in_reach() }
+  claim if result is some(spot) and point.x.abs() <= 8e9 and point.y.abs() <= 8e9 {
+    (to_point(spot).x - point.x).abs() <= 1e-5 and (to_point(spot).y - point.y).abs() <= 1e-5
+  }
+
+  claim if point.x.abs() <= 8e9 and point.y.abs() <= 8e9 { result is not none }
+
   ticks = (point * F64(ticks_per_unit)).map(F64.round)
   Spot { x: try ticks.x.to_int(-1 << 53, 1 << 53), y: try ticks.y.to_int(-1 << 53, 1 << 53) }
 }
 
 // A twelfth of a triangle's side, and a sixth of its height. They're in the ratio of 1 to the root
 // of 3, and sized to give the average cell an area of about one unit.
-const column_width = 193_440
-const row_height = 335_048
+pub const column_width = 193_440
+pub const row_height = 335_048
 
 // Where each site is, in columns and rows from its vertex.
 table offset_of(site: Site) -> (Int, Int) {

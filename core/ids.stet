@@ -32,6 +32,10 @@ pub Side is Json, Bytes
 
 pub fn CellId.is_in_range(self) -> Bool { lattice.is_in_range(@q, @r) }
 
+// Whether a search for a point may visit a cell. This is far wider than the range, which a search
+// can leave, and leaves headroom for all the cells that could trade points with this one.
+pub fn CellId.is_in_reach(self) -> Bool { -1 << 38 < @q < 1 << 38 and -1 << 38 < @r < 1 << 38 }
+
 pub spec fn CellId.has_headroom(self) -> Bool { lattice.has_headroom(@q, @r) }
 pub spec fn CornerId.has_headroom(self) -> Bool { lattice.has_headroom(@q, @r) }
 

@@ -7,8 +7,7 @@ pub proof fn cells_stay_convex(
   corners: [CornerId; 4],
   rounds: Size,
 ) {
-  require cell.is_in_range(), mesh.is_cell(pairing, cell), mesh.corners(pairing, cell) == corners
-  decreases rounds
+  require cell.has_headroom(), mesh.is_cell(pairing, cell), mesh.corners(pairing, cell) == corners
   claim is_convex(
     relaxed(pairing, corners[0], rounds),
     relaxed(pairing, corners[1], rounds),
@@ -19,24 +18,44 @@ pub proof fn cells_stay_convex(
   if rounds == 0 {
     starts_convex(pairing, cell, corners)
   } else {
-    cells_stay_convex(pairing, cell, corners, rounds - 1)
-    sites_differ(pairing, cell, corners)
-    is_in_fan(pairing, cell, corners, 0)
-    is_in_fan(pairing, cell, corners, 1)
-    is_in_fan(pairing, cell, corners, 2)
-    is_in_fan(pairing, cell, corners, 3)
-    round_keeps_convex(pairing, corners[0], corners[1], corners[2], corners[3], rounds, 6)
+    cells_are_convex_midway(pairing, cell, corners, rounds, 6)
   }
 }
 
+pub proof fn cells_are_convex_midway(
+  pairing: Pairing,
+  cell: CellId,
+  corners: [CornerId; 4],
+  round: Size,
+  turns: Size,
+) {
+  require cell.has_headroom(), mesh.is_cell(pairing, cell), mesh.corners(pairing, cell) == corners
+  require round > 0
+  decreases round
+  claim is_convex_midway(pairing, corners[0], corners[1], corners[2], corners[3], round, turns)
+
+  if round == 1 {
+    starts_convex(pairing, cell, corners)
+  } else {
+    cells_are_convex_midway(pairing, cell, corners, round - 1, 6)
+  }
+
+  sites_differ(pairing, cell, corners)
+  is_in_fan(pairing, cell, corners, 0)
+  is_in_fan(pairing, cell, corners, 1)
+  is_in_fan(pairing, cell, corners, 2)
+  is_in_fan(pairing, cell, corners, 3)
+  round_keeps_convex(pairing, corners[0], corners[1], corners[2], corners[3], round, turns)
+}
+
 proof fn starts_convex(pairing: Pairing, cell: CellId, corners: [CornerId; 4]) {
-  require cell.is_in_range(), mesh.corners(pairing, cell) == corners
+  require cell.has_headroom(), mesh.corners(pairing, cell) == corners
   claim is_convex(home(corners[0]), home(corners[1]), home(corners[2]), home(corners[3]))
 
   cases cell.direction
 }
 
-spec fn take_turns(a: CornerId, b: CornerId, c: CornerId, d: CornerId) -> Bool {
+pub spec fn take_turns(a: CornerId, b: CornerId, c: CornerId, d: CornerId) -> Bool {
   a.site != b.site
     and a.site != c.site
     and a.site != d.site
@@ -45,8 +64,8 @@ spec fn take_turns(a: CornerId, b: CornerId, c: CornerId, d: CornerId) -> Bool {
     and c.site != d.site
 }
 
-proof fn sites_differ(pairing: Pairing, cell: CellId, corners: [CornerId; 4]) {
-  require cell.is_in_range(), mesh.corners(pairing, cell) == corners
+pub proof fn sites_differ(pairing: Pairing, cell: CellId, corners: [CornerId; 4]) {
+  require cell.has_headroom(), mesh.corners(pairing, cell) == corners
   claim take_turns(corners[0], corners[1], corners[2], corners[3])
 }
 
@@ -57,7 +76,7 @@ spec fn watches(pairing: Pairing, a: CornerId, b: CornerId, c: CornerId, d: Corn
 }
 
 proof fn is_in_fan(pairing: Pairing, cell: CellId, corners: [CornerId; 4], at: SideIndex) {
-  require cell.is_in_range(), mesh.is_cell(pairing, cell), mesh.corners(pairing, cell) == corners
+  require cell.has_headroom(), mesh.is_cell(pairing, cell), mesh.corners(pairing, cell) == corners
   claim watches(
     pairing,
     corners[at],
@@ -70,13 +89,13 @@ proof fn is_in_fan(pairing: Pairing, cell: CellId, corners: [CornerId; 4], at: S
 }
 
 // Where a corner is when the first few sites have had their turns in a round.
-spec fn midway(pairing: Pairing, corner: CornerId, round: Size, turns: Int) -> Spot {
+pub spec fn midway(pairing: Pairing, corner: CornerId, round: Size, turns: Int) -> Spot {
   require round > 0
 
   relaxed(pairing, corner, if Int(corner.site) < turns { round } else { round - 1 })
 }
 
-spec fn is_convex_midway(
+pub spec fn is_convex_midway(
   pairing: Pairing,
   a: CornerId,
   b: CornerId,
