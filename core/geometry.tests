@@ -26,3 +26,16 @@ test "a straight corner doesn't count as convex" {
   expect not stays_convex(at(0.5, 0.5), square)
   expect stays_convex(at(0.5, 0.499999), square)
 }
+
+type Ticks = Int where -1 << 53 <= it <= 1 << 53
+
+test "a spot's point is exact" (x: Ticks, y: Ticks) {
+  point = to_point(Spot { x, y })
+  expect (point.x * 1_048_576.0).to_int() == x and (point.y * 1_048_576.0).to_int() == y
+  expect to_spot(point) == Spot { x, y }
+}
+
+test "a point goes to the nearest spot" (x: i32, y: i32) {
+  offset = vec2(each(-0.49, 0.49), each(-0.49, 0.49)) / 1_048_576.0
+  expect to_spot(to_point(Spot { x, y }) + offset) == Spot { x, y }
+}

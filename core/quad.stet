@@ -10,6 +10,12 @@ pub data Quad { corners: [Point; 4] }
 // Where a point of artwork, drawn in the unit square, lands in this shape. A point on a side
 // depends only on that side's two corners, so neighboring tiles meet.
 pub fn Quad.bend(self, art: Point) -> Point {
+  spec applies = @is_within(4e9) and 0.0 <= art.x <= 1.0 and 0.0 <= art.y <= 1.0
+  claim if applies and art.y == 0.0 { is_along(result, @corners[0], @corners[1], art.x) }
+  claim if applies and art.x == 1.0 { is_along(result, @corners[1], @corners[2], art.y) }
+  claim if applies and art.y == 1.0 { is_along(result, @corners[3], @corners[2], art.x) }
+  claim if applies and art.x == 0.0 { is_along(result, @corners[0], @corners[3], art.y) }
+
   [a, b, c, d] = @corners
   between(between(a, b, art.x), between(d, c, art.x), art.y)
 }
@@ -45,6 +51,10 @@ fn rising_root(a: F64, b: F64, c: F64) -> F64 {
 
 // The same shape, with its artwork turned counterclockwise to stand on side `quarter_turns`.
 pub fn Quad.turned(self, quarter_turns: Int) -> Quad {
+  claim every at in 0..4 {
+    identical(result.corners[at], @corners[(at + quarter_turns).floor_mod(4)])
+  }
+
   first = quarter_turns.floor_mod(4)
   Quad {
     corners: [
@@ -62,4 +72,28 @@ pub fn Quad.center(self) -> Point { @bend(vec2(0.5, 0.5)) }
 pub fn Quad.area(self) -> F64 {
   [a, b, c, d] = @corners
   (c - a).cross(d - b).abs() / 2.0
+}
+
+// No cell in range reaches four billion units along either axis.
+pub spec fn Quad.is_within(self, reach: F64) -> Bool {
+  every at in 0..4 {
+    @corners[at].x.abs() <= reach and @corners[at].y.abs() <= reach
+  }
+}
+
+// Whether a point is a share of the way from a to b, apart from rounding.
+spec fn is_along(point: Point, a: Point, b: Point, share: F64) -> Bool {
+  (point.x - (a.x + (b.x - a.x) * share)).abs() <= 1e-5
+    and (point.y - (a.y + (b.y - a.y) * share)).abs() <= 1e-5
+}
+
+// Two shapes that share their first sides put the artwork along it at the same points. The margin
+// is for the worst rounding at the far end of the range.
+pub proof fn artwork_meets(ours: Quad, theirs: Quad, share: F64) {
+  require ours.is_within(4e9), theirs.is_within(4e9), 0.0 <= share <= 1.0
+  require identical(ours.corners[0], theirs.corners[1]),
+    identical(ours.corners[1], theirs.corners[0])
+
+  spec gap = ours.bend(vec2(share, 0.0)) - theirs.bend(vec2(1.0 - share, 0.0))
+  claim gap.x.abs() <= 2e-5 and gap.y.abs() <= 2e-5
 }
