@@ -290,13 +290,11 @@ fn Grid.find_cell(edit self, spot: Spot) -> CellId {
   claim @is_like(old self)
 
   vertex = geometry.vertex_near(spot)
-  proof mesh.sides_make_a_ring(@pairing(), vertex)
   start = mesh.sides_from(@pairing(), vertex)[0].cell
   var reached: List<CellId> = [start], tried = 0
 
   // allow(may-not-terminate): it reaches each cell on the straight line from the start to the spot.
   loop {
-    invariant @is_like(old self)
     invariant every cell in reached { cell.has_headroom() and mesh.is_cell(@pairing(), cell) }
 
     id = reached[tried]
@@ -305,8 +303,6 @@ fn Grid.find_cell(edit self, spot: Spot) -> CellId {
     exits = geometry.sides_facing(outline, spot)
     if exits.is_empty() { return id }
     for index in exits {
-      invariant every cell in reached { cell.has_headroom() and mesh.is_cell(@pairing(), cell) }
-
       proof mesh.crossing_back_returns(@pairing(), id.side(index))
       reached.push_unique(mesh.across(@pairing(), id.side(index)).cell)
     }

@@ -71,8 +71,6 @@ pub fn edges_in(patch: PatchId, radius: Radius) -> List<Edge> {
     invariant lists_those_before(edges, patch, radius, r, center_q - radius, 0)
 
     for q in center_q - radius..center_q + radius + 1 {
-      invariant lists_those_before(edges, patch, radius, r, q, 0)
-
       for turn, direction in Direction.all {
         invariant lists_those_before(edges, patch, radius, r, q, turn)
 

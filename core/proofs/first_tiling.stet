@@ -34,12 +34,12 @@ pub proof fn near_cell_is_in_range(cell: CellId, spot: Spot) {
   // The range is a rhombus, and this is the distance across its slanted sides and along them.
   across = spot.x * row_height - spot.y * column_width
   along = spot.x * column_width + spot.y * row_height
+
+  // Those two are at right angles, so neither is more than the spot's distance from the origin.
   prove across * across + along * along
     == (spot.x * spot.x + spot.y * spot.y) * (row_height * row_height + column_width * column_width)
   prove along * along >= 0
-  prove spot.x * spot.x + spot.y * spot.y <= reach * reach
   root_grows(across, reach * (2 * column_width + 1))
-  root_grows(spot.y, reach)
 }
 
 proof fn root_grows(number: Int, most: Int) {
@@ -95,8 +95,6 @@ proof fn triangles_are_apart(one: Edge, other: Edge, spot: Spot) {
   claim other == one or other == one.next() or other == one.next().next()
 
   prove (one.q - other.q).abs() <= 1 and (one.r - other.r).abs() <= 1
-
-  cases one.direction, other.direction
 }
 
 proof fn one_piece_has_it(pairing: Pairing, edge: Edge, spot: Spot) {
@@ -113,7 +111,6 @@ proof fn one_piece_has_it(pairing: Pairing, edge: Edge, spot: Spot) {
   pairs_are_apart(pairing, edge)
   pairs_are_apart(pairing, edge.next())
   pairs_are_apart(pairing, edge.next().next())
-  cases edge.direction
 }
 
 // Each side that a cell can have in a triangle compares the spot's weights.
@@ -135,8 +132,6 @@ proof fn sides_in_weights(edge: Edge, spot: Spot) {
   claim is_inside(near, left, spot) == (2 * first > step)
   claim is_inside(near, far, spot) == (2 * second < step)
   claim is_inside(far, left, spot) == (2 * third < step)
-
-  cases edge.direction
 }
 
 proof fn cell_is_its_pieces(pairing: Pairing, cell: CellId, spot: Spot) {

@@ -24,7 +24,6 @@ pub proof fn neighbors_share_corners(pairing: Pairing, side: Side) {
 
   edge = first_edge(side.cell)
   pairs_are_apart(pairing, edge.next().next())
-  cases side.index, side.cell.direction
 }
 
 pub proof fn corner_knows_its_cells(pairing: Pairing, side: Side) {
@@ -97,7 +96,6 @@ proof fn ring_at_middle(pairing: Pairing, edge: Edge) {
   pairs_are_apart(pairing, back)
   pairs_are_apart(pairing, back.right())
   pairs_are_apart(pairing, back.right().right())
-  cases edge.direction
 }
 
 proof fn ring_at_center(pairing: Pairing, edge: Edge) {

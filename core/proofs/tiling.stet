@@ -71,8 +71,6 @@ pub proof fn owner_is_the_only_one(pairing: Pairing, owner: CellId, rounds: Size
         and has_spot(pairing, other, rounds, spot) {
       other == owner
     }
-  } by {
-    cells_never_overlap(pairing, owner, other, rounds, spot)
   }
 
   claim is_near(owner, spot, 24 * rounds + 1)
@@ -109,7 +107,10 @@ proof fn after_whole_rounds(pairing: Pairing, cell: CellId, rounds: Size, spot: 
 spec fn moves(corner: CornerId, time: Int) -> Bool { Int(corner.site) == time % 6 }
 
 proof fn others_stay(pairing: Pairing, corner: CornerId, time: Time) {
-  require time < 1 << 30, not moves(corner, time)
+  require time < 1 << 30,
+    corner.q.abs() < 1 << 41,
+    corner.r.abs() < 1 << 41,
+    not moves(corner, time)
   claim place(pairing, corner, time + 1) == place(pairing, corner, time)
 }
 
@@ -201,11 +202,6 @@ proof fn still_cell_gains_nothing(
   require time < 1 << 30, cell.has_headroom(), corners == mesh.corners(pairing, cell)
   require every corner in corners { not moves(corner, time) }
   claim gain(pairing, cell, time, spot) == 0
-
-  others_stay(pairing, corners[0], time)
-  others_stay(pairing, corners[1], time)
-  others_stay(pairing, corners[2], time)
-  others_stay(pairing, corners[3], time)
 }
 
 // The swing of a side of a cell.
@@ -240,13 +236,11 @@ proof fn gain_is_two_swings(pairing: Pairing, side: Side, next: Side, time: Time
     == swing_of(pairing, side, time, spot) - swing_of(pairing, next, time, spot)
 
   corners = mesh.corners(pairing, side.cell)
-  relaxation.sites_differ(pairing, side.cell, corners)
   others_stay(pairing, corners[(side.index + 1) % 4], time)
   others_stay(pairing, corners[(side.index + 2) % 4], time)
   others_stay(pairing, corners[(side.index + 3) % 4], time)
   gain_is_all_swings(pairing, side.cell, corners, time, spot)
   shared_side_cancels(pairing, side.cell.side((side.index + 3) % 4), time, spot)
-  cases side.index
 }
 
 // The same as `sides_from`, in a form that's known to return.
@@ -309,7 +303,6 @@ proof fn whole_ring_keeps_its_owners(
   claim owners(pairing, ring, time + 1, spot) == owners(pairing, ring, time, spot)
 
   mesh.sides_make_a_ring(pairing, corner)
-  prove every side in ring { side.cell.has_headroom() }
   ring_keeps_its_owners(pairing, corner, ring, ring.size, time, spot)
 }
 
@@ -380,9 +373,6 @@ proof fn two_owners(pairing: Pairing, sides: [Side], i: Int, j: Int, time: Time,
   require 0 <= i < j < sides.size
   require has_at(pairing, sides[i].cell, time, spot), has_at(pairing, sides[j].cell, time, spot)
   claim owners(pairing, sides, time, spot) >= 2
-
-  prove owners(pairing, sides[..j], time, spot) >= 1
-  prove owners(pairing, sides[j..], time, spot) >= 1
 }
 
 proof fn no_two_have_it(pairing: Pairing, one: CellId, other: CellId, time: Time, spot: Spot) {

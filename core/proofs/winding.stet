@@ -21,7 +21,11 @@ pub proof fn outline_winds_once(a: Spot, b: Spot, c: Spot, d: Spot, spot: Spot) 
   // The diagonal from a to c cuts the cell into two triangles.
   triangle_winds_once(a, b, c, spot)
   triangle_winds_once(c, d, a, spot)
+
+  // The two cross it in opposite ways.
   crossing_back_cancels(a, c, spot)
+
+  // A spot is on one side of it, and the cell has the spot just if the triangle on that side does.
   one_side_has_it(a, c, spot)
   half_is_in_the_whole(a, b, c, d, spot)
   half_is_in_the_whole(c, d, a, b, spot)
