@@ -59,20 +59,30 @@ pub fn is_in_range(patch: PatchId, radius: Radius) -> Bool {
 
 // Every edge that has one of the patch's triangles on its left, from south to north.
 pub fn edges_in(patch: PatchId, radius: Radius) -> List<Edge> {
-  proved require is_in_range(patch, radius)
-  claim every edge in result { lattice.is_in_range(edge.q, edge.r) }
-  claim every edge: Edge { result.has(edge) == holds_triangle(patch, radius, edge) }
-  claim result.all_distinct(edge => edge)
+  spec is_whole = is_in_range(patch, radius)
+  claim if is_whole {
+    every edge in result { lattice.is_in_range(edge.q, edge.r) }
+  }
+
+  claim if is_whole {
+    every edge: Edge { result.has(edge) == holds_triangle(patch, radius, edge) }
+  }
+
+  claim if is_whole { result.all_distinct(edge => edge) }
 
   center = center_of(patch, radius)
   (center_q, center_r) = (Int(center.0), Int(center.1))
   var edges = List<Edge>()
   for r in center_r - radius..center_r + radius + 1 {
-    invariant lists_those_before(edges, patch, radius, r, center_q - radius, 0)
+    invariant if is_in_range(patch, radius) {
+      lists_those_before(edges, patch, radius, r, center_q - radius, 0)
+    }
 
     for q in center_q - radius..center_q + radius + 1 {
       for turn, direction in Direction.all {
-        invariant lists_those_before(edges, patch, radius, r, q, turn)
+        invariant if is_in_range(patch, radius) {
+          lists_those_before(edges, patch, radius, r, q, turn)
+        }
 
         edge = Edge { q, r, direction }
         proof patches_are_hexagons(patch, radius, edge)

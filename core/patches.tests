@@ -32,3 +32,20 @@ test "a patch at the very end of the numbers has its neighbors refused" {
   expect PatchId { q, r }.neighbors() fails :out_of_range
   expect PatchId { q: end + inward, r: end + inward }.neighbors().size == 6
 }
+
+test "a patch at the rim is in range just if all of its triangles are" {
+  radius = each(1, 3, 4)
+  (q, r) = each((1, 0), (-1, 0), (0, 1), (0, -1), (1, 1), (-1, 1))
+  var answers = Set<Bool>()
+  for inward in 0..16 {
+    reach = max_coordinate - inward
+    patch = patch_of(Edge { q: q * reach, r: r * reach, direction: :east }, radius)
+    for near in patch.neighbors() {
+      is_whole = edges_in(near, radius).all(edge => lattice.is_in_range(edge.q, edge.r))
+      expect is_in_range(near, radius) == is_whole
+      answers.add(is_whole)
+    }
+  }
+
+  expect answers.size == 2
+}

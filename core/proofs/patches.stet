@@ -2,9 +2,11 @@
 part of patches
 
 pub proof fn patches_are_hexagons(patch: PatchId, radius: Radius, edge: Edge) {
-  require edge.has_headroom()
-  claim (patch_of(edge, radius) == patch) == holds_triangle(patch, radius, edge)
+  claim if edge.has_headroom() {
+    (patch_of(edge, radius) == patch) == holds_triangle(patch, radius, edge)
+  }
 
+  if not edge.has_headroom() { return }
   other = edge.left().direction
   q = 3 * edge.q + edge.direction.dq + other.dq
   r = 3 * edge.r + edge.direction.dr + other.dr
