@@ -115,6 +115,10 @@ pub fn nudge(corner: Spot, cells: [[Spot; 3]]) -> Spot? {
     every cell in cells { is_convex(moved, cell[0], cell[1], cell[2]) }
   }
 
+  // That's the only reason to refuse.
+  spec wanted = toward_squares(corner, cells)
+  claim if every cell in cells { is_convex(wanted, cell[0], cell[1], cell[2]) } { result == wanted }
+
   moved = toward_squares(corner, cells)
   if cells.all(cell => stays_convex(moved, cell)) { moved } else { none }
 }
