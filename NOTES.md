@@ -22,4 +22,5 @@
 - A row may cross itself, and then lists that cell twice.
 - An id from another seed or patch radius is refused only if this grid happens not to have it.
 - A patch, a row or a list of neighbors that reaches out of range is refused whole. So is a point that isn't finite.
+- A row may end on the last cell in range, though the next step would leave it.
 - A patch id doesn't know its grid, so its `neighbors()` may be out of range. They're refused only if one wouldn't fit in an Int.

@@ -59,19 +59,32 @@ An option that's outside its range is a mistake, and panics. Check a number from
 A cell takes roughly 10 µs to make, and a lookup on familiar ground 3 µs. The first lookup in a new place takes about 3 ms, which grows with the cube of `rounds`, to over a second at 50, and to two minutes and 3.6 GB at 200. If you jump around a map of more than 100,000 cells, raise `cache_limit`.
 
 ## What's proved
-These hold for every seed and all options, in calls that return.
-- Every cell has four corners and is strictly convex, after any number of rounds. That's proved of the exact positions, which are whole multiples of 2⁻²⁰ of a unit. Turning those into floats is only tested.
-- Two patches put a corner with the same id at the same point, bit for bit, whatever their grids made or forgot before. The cells on the two sides of a side have the same ids for its two corners.
-- A step across a side reaches another cell, and the step back returns to the same side of the same cell. From a cell of the grid, only a step at the very rim of the range can be refused.
-- A row that's returned leaves each cell opposite the side it came in by, and goes on until it closes or has as many cells as you asked for.
-- If `cell_at` returns a cell, the point is in it or on its outline, once it's rounded to 2⁻²⁰ of a unit. The rounding is only tested.
+These hold for every seed and all options.
+
+**Ids.** These calls are proved to end, and not to panic, short of running out of memory or stack.
+- A step across a side reaches another cell, which has the same two corners there, and the step back returns to the same side of the same cell. From a cell of the grid, only a step at the very rim of the range can be refused. `neighbors` gives the cells of those four steps.
+- A row leaves each cell opposite the side it came in by, and never repeats an exit. It's a loop exactly when its last exit leads back to its start, and otherwise has as many cells as you asked for. It's refused only if the grid doesn't have its first cell, or a cell that it would list is out of range.
+- `cells_around` lists each cell that has the corner once, counterclockwise, and no others. It refuses only a corner that no cell has, or one at the rim of the range or beyond.
+- `patch_of` gives every cell one patch, whose hexagon has the triangle that the cell is named for.
+
+**Cells and points.** These cover the calls that don't panic or run forever, and assume that no nudge nearby would panic. That none does is only tested.
+- `cell`, `patch` and `cell_at` give only the grid's own cells, each with the four corners that go with its id. `cell` refuses just the ids that the grid doesn't have.
+- Every cell is strictly convex, after any number of rounds, and a nudge is refused only to keep it so.
+- Cells put a corner with the same id at the same point, bit for bit, whatever their grids made or forgot before. So neighbors meet, and patches agree. A cell's id gives that very cell in a new grid with the same seed, radius and rounds.
+- A patch that's returned lists each cell for which `patch_of` names it, once, and no others.
+- No two cells overlap, and every point within two billion units of the origin is in a cell. A point on a side or a corner counts as a hair to the east, or on a level side, to the north.
+- `cell_at` gives the one cell that has the point, and refuses only a point that no cell has. That its search always gets there is only tested.
+
+Convexity and points are proved of the exact positions, which are whole multiples of 2⁻²⁰ of a unit. `cell_at` first rounds its point to one, and that's proved to move it by at most 10⁻⁵ along each axis.
+
+**Artwork.** For a shape within four billion units, which covers the range, each edge of the artwork lands along its side, to within 10⁻⁵ along each axis. Two shapes that are turned to stand on a side that they share meet there, to within twice that.
 
 ## What's only tested
-- `cell_at` finds a cell for every point in range, and no two cells overlap.
-- Patches are hexagons that have each cell once between them.
+- `cell`, `patch` and `cell_at` end, and don't panic. Arithmetic and indexes that aren't proved safe are checked at run time, and so is that a search stays near the range. A patch has to fit in memory, which one with a radius in the thousands doesn't.
+- Exact positions turn into floats without loss, and a point is rounded to the nearest one.
+- A patch is refused only if part of it is out of range, and a patch id's `neighbors()` are those that touch it.
 - The pairs are those of a plain shuffle, and the positions those of a plain sweep over a large mesh.
 - Nudging makes cells squarer, on the borders too.
-- `neighbors` and `cells_around` list the right cells.
-- Artwork fills its cell and meets its neighbors', and `unbend` undoes `bend`.
-- A seed gives the grid that it first gave, and saved ids read back.
-- Calls end, and don't panic. Arithmetic and indexes that aren't proved safe are checked at run time.
+- Artwork fills the inside of its cell, and `unbend` undoes `bend`.
+- This version gives the grids that the first one gave, for 26 choices of seed, options and place, and saved ids read back.
+- A lookup with 200 rounds finishes. That takes two minutes, so it's in slow/most_rounds.stet, which is run by hand.
