@@ -70,7 +70,7 @@ These hold for every seed and all options.
 **Cells and points.** These cover the calls that don't panic or run forever, and assume that no nudge nearby would panic. That none does is only tested.
 - `cell`, `patch` and `cell_at` give only the grid's own cells, each with the four corners that go with its id. `cell` refuses just the ids that the grid doesn't have.
 - Every cell is strictly convex, after any number of rounds, and a nudge is refused only to keep it so.
-- Cells put a corner with the same id at the same point, bit for bit, whatever their grids made or forgot before. So neighbors meet, and patches agree. A cell's id gives that very cell in a new grid with the same seed, radius and rounds.
+- With the same seed and options, cells put a corner with the same id at the same point, bit for bit, whatever their grids made or forgot before. So neighbors meet, and patches agree. A cell's id gives that very cell in a new grid with the same seed, radius and rounds.
 - A patch that's returned lists each cell for which `patch_of` names it, once, and no others.
 - No two cells overlap, and every point within two billion units of the origin is in a cell. A point on a side or a corner counts as a hair to the east, or on a level side, to the north.
 - `cell_at` gives the one cell that has the point, and refuses only a point that no cell has. That its search always gets there is only tested.

@@ -29,8 +29,6 @@ pub proof fn near_cell_is_in_range(cell: CellId, spot: Spot) {
   require spot.is_within(2_000_000_000), is_near(cell, spot, 25_200_000)
   claim cell.is_in_range()
 
-  reach = 2_000_000_000 * geometry.ticks_per_unit
-
   // The range is a rhombus, and this is the distance across its slanted sides and along them.
   across = spot.x * row_height - spot.y * column_width
   along = spot.x * column_width + spot.y * row_height
@@ -39,12 +37,6 @@ pub proof fn near_cell_is_in_range(cell: CellId, spot: Spot) {
   prove across * across + along * along
     == (spot.x * spot.x + spot.y * spot.y) * (row_height * row_height + column_width * column_width)
   prove along * along >= 0
-  root_grows(across, reach * (2 * column_width + 1))
-}
-
-proof fn root_grows(number: Int, most: Int) {
-  require most >= 0, number * number <= most * most
-  claim number.abs() <= most
 }
 
 // How far a spot is to the left of an edge, where `step` is a triangle's height.

@@ -14,7 +14,6 @@ pub proof fn patches_are_hexagons(patch: PatchId, radius: Radius, edge: Edge) {
   two_bands(r, radius, patch.q + 2 * patch.r)
   two_bands(q + r, radius, 2 * patch.q + patch.r)
   bands_add_up(q, r, 3 * radius)
-  cases edge.direction
 }
 
 // A hexagon spans the two bands that meet at its center.

@@ -25,8 +25,10 @@ pub proof fn outline_winds_once(a: Spot, b: Spot, c: Spot, d: Spot, spot: Spot) 
   // The two cross it in opposite ways.
   crossing_back_cancels(a, c, spot)
 
-  // A spot is on one side of it, and the cell has the spot just if the triangle on that side does.
+  // A spot is on just one side of it.
   one_side_has_it(a, c, spot)
+
+  // Convexity keeps each triangle inside the other two sides of the cell.
   half_is_in_the_whole(a, b, c, d, spot)
   half_is_in_the_whole(c, d, a, b, spot)
 }
