@@ -74,6 +74,19 @@ test "a grid that forgets gives the same patches" {
   for patch in origin.neighbors() { expect keeps.patch(patch) == forgets.patch(patch) }
 }
 
+fn Grid.known_after(self, rounds: Size) -> Set<CornerId> {
+  relaxation.known_after(@relaxation, rounds)
+}
+
+test "a few cells that are far apart all stay familiar" {
+  var grid = Grid(7, Options { cache_limit: 2000 }), given = Set<CornerId>()
+  for at in 0..8 {
+    given.extend(grid.cell_at(vec2(100.0 * F64(at), 0.0)).corners)
+  }
+
+  expect given.difference(grid.known_after(grid.rounds)).size == 0
+}
+
 test "by default, cells are gently irregular and about one unit in area" {
   seed = each(0..5)
   var grid = Grid(seed), stiff = Grid(seed, Options { rounds: 0 })
