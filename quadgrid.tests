@@ -87,6 +87,39 @@ test "a few cells that are far apart all stay familiar" {
   expect given.difference(grid.known_after(grid.rounds)).size == 0
 }
 
+type Call = cell_at(i8) | cell(i8) | patch(i8)
+type Calls = List<Call> where it.size <= 12
+type VeryFewRounds = Int where 0 <= it <= 3
+type SmallLimit = Int where 0 <= it <= 1500
+
+fn Grid.run(edit self, call: Call) {
+  match call {
+    :cell_at(x) => _ = @cell_at(vec2(F64(x), 0.0))
+    :cell(q) => _ = @cell(@cells_around(CornerId { q, r: 0, site: :vertex })[0])
+    :patch(q) => _ = @patch(PatchId { q, r: 0 })
+  }
+}
+
+test "a grid keeps its finished corners while they're within the limit, and never hoards" (
+  seed: Int,
+  rounds: VeryFewRounds,
+  cache_limit: SmallLimit,
+  calls: Calls,
+) {
+  options = Options { patch_radius: 1, rounds, cache_limit }
+  var grid = Grid(seed, options), largest_call = 0
+  for call in calls {
+    finished = grid.known_after(rounds)
+    grid.run(call)
+    if finished.size <= cache_limit { expect grid.known_after(rounds).has_all(finished) }
+
+    var fresh = Grid(seed, options)
+    fresh.run(call)
+    largest_call = max(largest_call, fresh.known_after(0).size)
+    expect grid.known_after(0).size <= 2 * (cache_limit + largest_call)
+  }
+}
+
 test "by default, cells are gently irregular and about one unit in area" {
   seed = each(0..5)
   var grid = Grid(seed), stiff = Grid(seed, Options { rounds: 0 })
