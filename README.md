@@ -52,11 +52,13 @@ Ids work as Map keys, and can be saved as JSON or bytes. Save the seed and optio
 |-|-|-|
 | `patch_radius` | 4 | Triangles along a patch's side, from 1 to 2²⁹. A patch has about 13 × radius² cells. Another radius is another grid. |
 | `rounds` | 6 | How often each corner is nudged, from 0 to 200. It changes no id. |
-| `cache_limit` | 100,000 | How many corners the grid remembers beyond those that its first call needed, before it forgets them all. The default takes about 40 MB. It changes no answer. |
+| `cache_limit` | 100,000 | How many finished corners the grid is sure to remember. Past that, it may forget them all. The default takes up to about 90 MB, and more with more rounds. It changes no answer. |
 
 An option that's outside its range is a mistake, and panics. Check a number from outside with `Rounds.of(n)` or `PatchRadius.of(n)`.
 
-A cell takes roughly 10 µs to make, and a lookup on familiar ground 3 µs. The first lookup in a new place takes about 3 ms, which grows with the cube of `rounds`, to over a second at 50, and to two minutes and 3.6 GB at 200. If you jump around a map of more than 100,000 cells, raise `cache_limit`.
+A cell takes roughly 10 µs to make, and a lookup on familiar ground 3 µs. The first lookup in a new place takes about 3 ms, which grows with the cube of `rounds`, to over a second at 50, and to two minutes and 3.6 GB at 200.
+
+A solid map has about one corner for each cell, and a lookup far from any other finishes about 25. So the default `cache_limit` keeps a map of about 90,000 cells familiar, or about 4,000 scattered places. If you jump around more than that, raise it. To get to know a map quickly, ask for its patches first.
 
 ## What's proved
 These hold for every seed and all options.
@@ -84,6 +86,7 @@ Convexity and points are proved of the exact positions, which are whole multiple
 - Exact positions turn into floats without loss, and a point is rounded to the nearest one.
 - A patch is refused only if part of it is out of range, and a patch id's `neighbors()` are those that touch it.
 - The pairs are those of a plain shuffle, and the positions those of a plain sweep over a large mesh.
+- A grid remembers what `cache_limit` says, and its memory stays bounded.
 - Nudging makes cells squarer, on the borders too.
 - Artwork fills the inside of its cell, and `unbend` undoes `bend`.
 - This version gives the grids that the first one gave, for 26 choices of seed, options and place, and saved ids read back.

@@ -38,8 +38,8 @@ pub data Options {
   patch_radius: PatchRadius = 4,
   // How often each corner is nudged. This moves corners, and changes no id.
   rounds: Rounds = 6,
-  // How many corners the grid may remember beyond those that its first call needed. Past that, it
-  // forgets them all and starts again. This changes no answer.
+  // How many finished corners the grid is sure to remember. With those that it has only partly
+  // nudged, it may hold twice this, and what two calls need. This changes no answer.
   cache_limit: Size = 100_000,
 }
 

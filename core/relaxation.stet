@@ -19,22 +19,26 @@ type Track { fan: Fan, spots: List<Spot> }
 pub type Relaxation {
   pub readonly pairing: Pairing,
   tracks: Map<CornerId, Track>,
-  // How many corners the first job needed, since they were last forgotten.
-  first_job_size: Size = 0,
+  // How many corners were remembered after the first job since any were forgotten, or 0 until then.
+  base_size: Size = 0,
 }
   // What's remembered is what would be worked out afresh.
   claim every corner, track in @tracks { is_track_of(@pairing, corner, track) }
 
 pub fn Relaxation.new(pairing: Pairing) -> Relaxation { Relaxation { pairing, tracks: Map() } }
 
-// Call this between jobs. It forgets every corner if it remembers too many. The first job's don't
-// count, or a job that needs more than the limit would have to start from nothing every time.
+// Call this between jobs. Once more than `limit` corners have been added, it keeps at most that
+// many. The next job's don't count as added, or a job that needs more than the limit would have to
+// start from nothing every time.
 pub fn Relaxation.trim(edit self, limit: Size) {
-  if @first_job_size == 0 { @first_job_size = @tracks.size }
-  if @tracks.size - @first_job_size > limit {
-    @tracks.clear()
-    @first_job_size = 0
-  }
+  if @base_size == 0 { @base_size = @tracks.size }
+  if @tracks.size - @base_size <= limit { return }
+
+  // A finished corner took a thousand or so that have had fewer rounds, so those go first.
+  lengths = @tracks.map((_, track) => track.spots.size).sorted()
+  longest_dropped = lengths[lengths.size - 1 - limit]
+  @tracks.retain((_, track) => track.spots.size > longest_dropped)
+  @base_size = 0
 }
 
 // Where a corner is after some rounds.
