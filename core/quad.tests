@@ -28,6 +28,10 @@ test "a point outside the shape is outside the artwork" {
   expect square.unbend(vec2(F64.infinity(), 0.0)) is none
 }
 
+test "a point that's too far away to work out isn't in the artwork" {
+  expect kite.unbend(vec2(0.0, -1e160)) is none
+}
+
 test "turning stands the artwork on another side" {
   expect square.turned(1).bend(vec2(0.5, 0.0)) == vec2(3.0, 2.0)
   expect square.turned(-1) == square.turned(3) and square.turned(4) == square
