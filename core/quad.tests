@@ -32,6 +32,21 @@ test "a point that's too far away to work out isn't in the artwork" {
   expect kite.unbend(vec2(0.0, -1e160)) is none
 }
 
+type Exponent = Int where 1 <= it <= 308
+
+test "no distant point is in the artwork" (exponent: Exponent, east: i8, north: i8) {
+  if east == 0 and north == 0 { return }
+  way = vec2(F64(east), F64(north))
+  for shape in [square, kite, wedge, clockwise] {
+    for turns in 0..4 {
+      quad = shape.turned(turns)
+      point = quad.corners[0] + way * F64(10.0).powi(exponent)
+      art = quad.unbend(point) else continue
+      expect (art - 0.5).max_abs_component() > 0.5
+    }
+  }
+}
+
 test "turning stands the artwork on another side" {
   expect square.turned(1).bend(vec2(0.5, 0.0)) == vec2(3.0, 2.0)
   expect square.turned(-1) == square.turned(3) and square.turned(4) == square
