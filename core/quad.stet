@@ -24,7 +24,8 @@ pub fn Quad.bend(self, art: Point) -> Point {
 fn between(a: Point, b: Point, share: F64) -> Point { a * (1.0 - share) + b * share }
 
 // The point of the artwork that lands on a given point, which undoes `bend`. Outside the shape,
-// that's outside the unit square, or none if nothing lands there.
+// that's outside the unit square. It may be none there, where the bending folds over, or too far
+// away for an F64 to work it out.
 pub fn Quad.unbend(self, point: Point) -> Point? {
   [a, b, c, d] = @corners
   (offset, along, up, twist) = (point - a, b - a, d - a, (c - d) - (b - a))
@@ -42,10 +43,11 @@ pub fn Quad.unbend(self, point: Point) -> Point? {
   if art.is_finite() { art } else { none }
 }
 
-// Where a x^2 + b x + c rises through 0, or a number that isn't finite if it never does. The first
-// form stays accurate as a nears 0, which it does in a square.
+// Where a x^2 + b x + c rises through 0, or a number that isn't finite if it never does, or its
+// slope overflows. The first form stays accurate as a nears 0, which it does in a square.
 fn rising_root(a: F64, b: F64, c: F64) -> F64 {
   slope = (b * b - 4.0 * a * c).sqrt()
+  if not slope.is_finite() { return slope }
   if b > 0.0 { -2.0 * c / (b + slope) } else { (slope - b) / (2.0 * a) }
 }
 
