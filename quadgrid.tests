@@ -173,6 +173,16 @@ test "the last patch in range is whole" {
   expect grid.patch(PatchId { q: 1 << 28, r: 0 }) fails :out_of_range
 }
 
+test "the proofs about artwork cover the farthest cells" {
+  var grid = Grid(1)
+  (q, r) = (each(-1 << 30, 1 << 30), each(-1 << 30, 1 << 30))
+  for direction in Direction.all {
+    id = CellId { q, r, direction }
+    if not grid.has(id) { continue }
+    expect grid.cell(id).quad.corners.all(point => point.max_abs_component() <= 4e9)
+  }
+}
+
 test "a cell has four different neighbors, and artwork meets theirs" (sample: Sample, along: u8) {
   var grid = sample.grid()
   share = F64(along) / 256.0
