@@ -40,7 +40,7 @@ A cell is about one unit across, so scale points to suit your world. A `Cell` ha
 | `grid.neighbors(id)` | The cells beyond its four sides |
 | `grid.across(side)` | The same side, as the cell beyond has it |
 | `grid.cells_around(corner_id)` | The three to six cells that meet at a corner |
-| `grid.row(side, max_cells)` | The row that leaves by a side: its `exits`, its `cells()`, and whether it `is_loop`. `side.opposite()` goes the other way. |
+| `grid.row(side, max_cells)` | The row that leaves by a side: its `exits`, its `cells()`, and whether it `is_loop`. `side.opposite()` goes the other way. Most rows run on and on, so `max_cells` has to fit in memory. |
 | `quad.bend(art)`, `quad.unbend(point)` | Where a point of artwork in the unit square lands, and the reverse. Slanted lines curve, so bend several points along one. |
 | `quad.turned(n)`, `quad.center()`, `quad.area()` | The shape with its artwork standing on side n, its middle and its size |
 
@@ -79,7 +79,7 @@ These hold for every seed and all options.
 
 Convexity and points are proved of the exact positions, which are whole multiples of 2⁻²⁰ of a unit. `cell_at` first rounds its point to one, and that's proved to move it by at most 10⁻⁵ along each axis.
 
-**Artwork.** For a shape within four billion units, which covers the range, each edge of the artwork lands along its side, to within 10⁻⁵ along each axis. Two shapes that are turned to stand on a side that they share meet there, to within twice that.
+**Artwork.** For a shape within four billion units along each axis, each edge of the artwork lands along its side, to within 10⁻⁵ along each axis. Two shapes that are turned to stand on a side that they share meet there, to within twice that.
 
 ## What's only tested
 - `cell`, `patch` and `cell_at` end, and don't panic. Arithmetic and indexes that aren't proved safe are checked at run time, and so is that a search stays near the range. A patch has to fit in memory, which one with a radius in the thousands doesn't.
@@ -87,7 +87,7 @@ Convexity and points are proved of the exact positions, which are whole multiple
 - A patch is refused only if part of it is out of range, and a patch id's `neighbors()` are those that touch it.
 - The pairs are those of a plain shuffle, and the positions those of a plain sweep over a large mesh.
 - A grid remembers what `cache_limit` says, and its memory stays bounded.
-- Nudging makes cells squarer, on the borders too.
-- Artwork fills the inside of its cell, and `unbend` undoes `bend`.
+- Nudging makes cells squarer, on the borders too, and leaves them about one unit in area. The proofs would allow a sliver, as long as it's convex.
+- Artwork fills the inside of its cell, and `unbend` undoes `bend`. The farthest cells are within the four billion units that the proofs about artwork cover.
 - This version gives the grids that the first one gave, for 26 choices of seed, options and place, and saved ids read back.
 - A lookup with 200 rounds finishes. That takes two minutes, so it's in slow/most_rounds.stet, which is run by hand.
