@@ -1,15 +1,10 @@
 # Notes
 
 ## Open questions
-- How endless is "endless"? Positions are 64-bit floats, which can't stay exact forever. The grid
-  reaches about two billion cells from the origin in every direction, and refuses anything beyond.
-- How many rounds of nudging may a user ask for? The spec gives no limit, but the cost grows with
-  their cube. At most 200 are allowed, which already takes two minutes and 3.6 GB for one lookup.
-- Should `patch` refuse a patch that's too large to list? Today it tries, at about 630 bytes a cell.
-  A radius of 600 takes 50 s and 2.9 GB, and one of 2,000 would need over 30 GB. A limit would
-  give a `Problem` in place of running out of memory, but the right one depends on the machine.
-- Should an id know its grid? Today it doesn't, and about three ids in four from another seed are
-  accepted, as other cells. A mark of the seed and radius would catch that, but would change saved ids.
+- Is "too large" good enough for a huge area that only grazes the rim? The rim is ragged, so a window
+  can have its corners in range and still clip a missing cell a million units along its edge. Finding
+  that can't be prompt. Today the 2,000 cells nearest its outermost points are searched, and if
+  none is missing, it's refused as too large. It's refused either way.
 
 ## Rules that must always hold
 1. Every cell has exactly four sides and is convex. A nudge that would spoil that is refused.
@@ -19,14 +14,24 @@
 5. An id that I saved names the same cell, in the same place, whenever I use the same seed and options.
 6. A row leaves each cell by the side opposite the one it came in by.
 7. Artwork fills its cell, and meets the artwork next door without a gap.
+8. The cell under any point of a window is among the window's cells.
+9. When I cut a plot in two, between two of its points, each of its cells goes to exactly one part.
+10. Every side between a chosen cell and an unchosen one is in exactly one loop, once. No other side is, and every loop closes.
 
 ## Other rules
 - Triangles are paired only within a patch, and until no two single ones touch there.
 - A point on a side or a corner belongs to the cell just east of it, or on a level side, just north.
 - A nudge that would put two sides of a cell in line is refused too. The corner stays put for that round.
 - A row may cross itself, and then lists that cell twice.
-- An id from another seed or patch radius is refused only if this grid happens not to have it.
+- An id doesn't know its grid. One from another seed or patch radius is refused only if this grid happens not to have it.
+- A patch has no size limit, even if it won't fit in memory.
 - A patch, a row or a list of neighbors that reaches out of range is refused whole. So is a point that isn't finite.
 - A row may end on the last cell in range, though the next step would leave it.
 - A patch id doesn't know its grid, so its `neighbors()` may be out of range. They're refused only if one wouldn't fit in an Int.
 - For a point outside its shape, `unbend` gives a point outside the unit square, or none.
+- A window gets a cell for any point of it, even one that lies between two rounded points.
+- An area reaches out of range if it would list a cell that's out of range, or if a lookup would refuse one of its outermost points. Those are a window's corners, a plot's points, and where a disc comes nearest to each side of the range.
+- That goes for an empty area too: a plot of one or two points, or the middle of a disc with a negative radius.
+- A radius is rounded before its sign is read, so one that rounds to 0 isn't negative.
+- Cells in an area or a piece are in a patch's order: by r, then q, then direction. Pieces go by their first cells. A loop starts at its first side in that order, and holes go by those sides.
+- Of several bad ids that are given for borders, the first in that order is the one refused.
