@@ -6,6 +6,9 @@
 
 pub module
 
+part core/search
+
+import ./core/area { Area }
 import ./core/geometry { Spot, encloses, is_convex, to_point, to_spot }
 import ./core/ids
 import ./core/lattice
@@ -15,6 +18,7 @@ import ./core/patches
 import ./core/problem
 import ./core/proofs/tiling
 import ./core/quad
+import ./core/rect { Rect }
 import ./core/relaxation { Relaxation, cells_stay_convex, relaxed }
 
 pub type PatchId = patches.PatchId
@@ -133,6 +137,15 @@ pub fn Grid.cell_at(edit self, point: Point) -> Cell fails Problem {
   proof tiling.owner_is_the_only_one(@pairing(), id, @rounds, spot)
   @check_cell(id)
   @make_cell(id)
+}
+
+// The cells that have any point of the upright rectangle with two opposite corners, edges included.
+//
+// An area's points are first rounded as `cell_at` rounds them, and its cells come in the order that
+// a patch has them. It's refused if it reaches out of range, or else if it has over `max_cells`.
+pub fn Grid.window(edit self, corner: Point, opposite: Point, max_cells: Size) -> List<Cell>
+    fails Problem {
+  @cells_of(area.window(corner, opposite), max_cells)
 }
 
 pub fn Grid.patch_of(self, id: CellId) -> PatchId fails Problem {

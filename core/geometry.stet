@@ -68,6 +68,11 @@ fn leftness(a: Spot, b: Spot, c: Spot) -> Int {
   (b.x - a.x) * (c.y - a.y) - (b.y - a.y) * (c.x - a.x)
 }
 
+// The same, for spots that may be far apart. Nudges don't need that, and are faster without it.
+pub fn wide_leftness(a: Spot, b: Spot, c: Spot) -> i128 {
+  i128(b.x - a.x) * (c.y - a.y) - i128(b.y - a.y) * (c.x - a.x)
+}
+
 pub spec fn turns_left(a: Spot, b: Spot, c: Spot) -> Bool {
   opaque
   (b.x - a.x) * (c.y - a.y) > (b.y - a.y) * (c.x - a.x)
@@ -87,10 +92,10 @@ pub fn sides_facing(cell: [Spot; 4], spot: Spot) -> List<Int> {
 
 // Whether a spot is outside the side of a cell that runs from a to b. A spot that's on the line
 // counts as a hair to the east of it, or failing that to the north, so exactly one cell gets it.
-fn is_beyond(a: Spot, b: Spot, spot: Spot) -> Bool {
+pub fn is_beyond(a: Spot, b: Spot, spot: Spot) -> Bool {
   claim result == not is_inside(a, b, spot)
 
-  (leftness(a, b, spot), a.y - b.y, b.x - a.x) < (0, 0, 0)
+  (wide_leftness(a, b, spot), a.y - b.y, b.x - a.x) < (0, 0, 0)
 }
 
 // Whether a spot is left of the line from a to b. One that's on the line counts if the left is the

@@ -39,6 +39,9 @@ pub fn CellId.is_in_reach(self) -> Bool { -1 << 38 < @q < 1 << 38 and -1 << 38 <
 pub spec fn CellId.has_headroom(self) -> Bool { lattice.has_headroom(@q, @r) }
 pub spec fn CornerId.has_headroom(self) -> Bool { lattice.has_headroom(@q, @r) }
 
+// Sorting by this puts cells in the order that a patch lists them, from south to north.
+pub fn order_of(cell: CellId) -> (Int, Int, Int) { (cell.r, cell.q, Int(cell.direction)) }
+
 pub fn CellId.side(self, index: SideIndex) -> Side { Side { cell: self, index } }
 
 // The side of the same cell that doesn't touch this one.

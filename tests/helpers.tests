@@ -1,0 +1,59 @@
+// What the tests of areas and borders share.
+import quadgrid { Cell, CellId, Grid, Options, Point }
+import vectors { vec2 }
+
+// The cell that the cases call H, in the grid with seed 7.
+pub const h = CellId { q: 0, r: 0, direction: :east }
+pub const tick = 1.0 / 1_048_576.0
+
+pub type Radius = Int where 1 <= it <= 6
+pub type FewRounds = Int where 0 <= it <= 3
+
+// A grid that's quick to make, and a place up to 1.4 billion units along each axis.
+pub data Scene { seed: Int, patch_radius: Radius, rounds: FewRounds, x: i32, y: i32 }
+
+pub fn Scene.grid(self) -> Grid {
+  Grid(@seed, Options { patch_radius: @patch_radius, rounds: @rounds })
+}
+
+pub fn Scene.middle(self) -> Point { vec2(F64(@x), F64(@y)) * 0.65 }
+
+// The cells in range whose vertices are within some steps of a cell's, in a patch's order.
+pub fn block_around(edit grid: Grid, middle: CellId, steps: Int) -> List<Cell> {
+  var cells = List<Cell>()
+  for r in middle.r - steps..=middle.r + steps {
+    for q in middle.q - steps..=middle.q + steps {
+      for direction in quadgrid.Direction.all {
+        id = CellId { q, r, direction }
+        if grid.has(id) { cells.push(grid.cell(id)) }
+      }
+    }
+  }
+
+  cells
+}
+
+// Every cell within eight units of a scene's middle, and some more.
+pub fn Scene.cells(self, edit grid: Grid) -> List<Cell> {
+  middle = grid.cell_at(@middle()).id
+  block_around(edit grid, middle, 6)
+}
+
+// Picks a point within about five units of a scene's middle. It's often on a corner or a center, or
+// level with one, or one tick from that.
+pub data Pick { x: i8, y: i8, snap_x: Snap, snap_y: Snap }
+pub type Snap = free | corner | center | past_corner | short_of_center
+
+pub fn Scene.point(self, edit grid: Grid, pick: Pick) -> Point {
+  point = @middle() + vec2(F64(pick.x), F64(pick.y)) / 48.0
+  quad = grid.cell_at(point).quad
+  corner = quad.corners[Int(pick.x).floor_mod(4)]
+  choices = [point, corner, quad.center(), corner + tick, quad.center() - tick]
+  vec2(choices[Int(pick.snap_x)].x, choices[Int(pick.snap_y)].y)
+}
+
+pub fn ticks(distance: F64) -> i128 {
+  i128((distance / tick).round().to_int() else panic("it's in range"))
+}
+
+pub fn ids_of(cells: [Cell]) -> List<CellId> { cells.map(cell => cell.id) }
