@@ -37,6 +37,7 @@ A cell is about one unit across, so scale points to suit your world. A `Cell` ha
 | `grid.patch(patch_id)` | The cells of a patch. Start at `PatchId { q: 0, r: 0 }`, and grow by its `neighbors()`. |
 | `grid.cell(id)`, `grid.cell_at(point)` | One cell, by its id or by a point in it |
 | `grid.window(corner, opposite, max_cells)` | The cells that have any point of an upright rectangle, edges included. It may be a line or a point. |
+| `grid.disc(middle, radius, max_cells)` | The cells whose centers are no farther than the radius. A negative one gets none. |
 | `grid.has(id)`, `grid.patch_of(id)` | Whether the grid has a cell, and which patch does |
 | `grid.neighbors(id)` | The cells beyond its four sides |
 | `grid.across(side)` | The same side, as the cell beyond has it |

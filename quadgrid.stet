@@ -148,6 +148,12 @@ pub fn Grid.window(edit self, corner: Point, opposite: Point, max_cells: Size) -
   @cells_of(area.window(corner, opposite), max_cells)
 }
 
+// The cells whose centers are no farther than `radius` from the middle. See `window` for the rest.
+pub fn Grid.disc(edit self, middle: Point, radius: F64, max_cells: Size) -> List<Cell>
+    fails Problem {
+  @cells_of(area.disc(middle, radius), max_cells)
+}
+
 pub fn Grid.patch_of(self, id: CellId) -> PatchId fails Problem {
   claim never panics except ["deep recursion"]
   claim terminates

@@ -1,13 +1,23 @@
 // The shapes that can be cut out of the grid. Each is all in one piece, counting its outline.
-import ./geometry { Spot, to_spot }
+import arrays
+import vectors { vec2 }
+import ./disc { Disc }
+import ./geometry { Spot, to_point, to_spot }
 import ./problem { Problem }
-import ./quad { Point }
+import ./quad { Point, Quad }
 import ./rect { Rect }
 
-pub type Area = window(Rect)
+pub type Area = window(Rect) | disc(Disc)
 
 pub fn window(corner: Point, opposite: Point) -> Area fails Problem {
   :window(Rect(rounded(corner), rounded(opposite)))
+}
+
+pub fn disc(middle: Point, radius: F64) -> Area fails Problem {
+  if not radius.is_finite() { fail :out_of_range }
+
+  // Negative radii are all alike, even those that are too large to round.
+  :disc(Disc { middle: rounded(middle), radius: rounded(vec2(max(radius, -1.0), 0.0)).x })
 }
 
 fn rounded(point: Point) -> Spot fails Problem { to_spot(point) else fail :out_of_range }
@@ -16,6 +26,7 @@ fn rounded(point: Point) -> Spot fails Problem { to_spot(point) else fail :out_o
 pub fn Area.outermost(self) -> List<Spot> {
   match self {
     :window(window) => copy window.corners()[..]
+    :disc(disc) => disc.outermost()
   }
 }
 
@@ -23,6 +34,7 @@ pub fn Area.outermost(self) -> List<Spot> {
 pub fn Area.touches(self, rect: Rect) -> Bool {
   match self {
     :window(window) => window.touches(rect)
+    :disc(disc) => disc.touches(rect)
   }
 }
 
@@ -30,5 +42,12 @@ pub fn Area.touches(self, rect: Rect) -> Bool {
 pub fn Area.gets(self, cell: [Spot; 4]) -> Bool {
   match self {
     :window(window) => window.meets_cell(cell)
+    :disc(disc) => disc.has(center_of(cell))
   }
+}
+
+// This goes through floats, so that it's just what a caller gets by rounding `quad.center()`.
+fn center_of(cell: [Spot; 4]) -> Spot {
+  center = Quad { corners: arrays.map(cell, to_point) }.center()
+  to_spot(center) else panic("a search stays near the range")
 }

@@ -8,7 +8,7 @@ pub const ticks_per_unit = 1 << 20
 
 pub data Spot { x: Int, y: Int }
 
-pub spec fn Spot.is_in_reach(self) -> Bool { @x.abs() <= 1 << 53 and @y.abs() <= 1 << 53 }
+pub fn Spot.is_in_reach(self) -> Bool { -1 << 53 <= @x <= 1 << 53 and -1 << 53 <= @y <= 1 << 53 }
 
 // Whether a spot is at most some units from the origin.
 pub spec fn Spot.is_within(self, units: Int) -> Bool {

@@ -18,6 +18,10 @@ pub fn Rect.corners(self) -> [Spot; 4] {
   ]
 }
 
+pub fn Rect.nearest_to(self, spot: Spot) -> Spot {
+  Spot { x: spot.x.clamp(@west, @east), y: spot.y.clamp(@south, @north) }
+}
+
 pub fn Rect.touches(self, other: Rect) -> Bool {
   @west <= other.east and other.west <= @east and @south <= other.north and other.south <= @north
 }

@@ -5,6 +5,7 @@ fn Grid.cells_of(edit self, area: Area, max_cells: Size) -> List<Cell> fails Pro
   @relaxation.trim(@cache_limit)
   var starts = List<CellId>()
   for spot in area.outermost() {
+    if not spot.is_in_reach() { fail :out_of_range }
     id = @find_cell(spot)
     @check_cell(id)
     starts.push(id)
