@@ -38,6 +38,7 @@ A cell is about one unit across, so scale points to suit your world. A `Cell` ha
 | `grid.cell(id)`, `grid.cell_at(point)` | One cell, by its id or by a point in it |
 | `grid.window(corner, opposite, max_cells)` | The cells that have any point of an upright rectangle, edges included. It may be a line or a point. |
 | `grid.disc(middle, radius, max_cells)` | The cells whose centers are no farther than the radius. A negative one gets none. |
+| `grid.plot(points, max_cells)` | The cells whose centers are inside a closed outline, which may be concave or cross itself. Inside is where a ray crosses it an odd number of times. Fewer than three points get none. |
 | `grid.has(id)`, `grid.patch_of(id)` | Whether the grid has a cell, and which patch does |
 | `grid.neighbors(id)` | The cells beyond its four sides |
 | `grid.across(side)` | The same side, as the cell beyond has it |
@@ -47,6 +48,10 @@ A cell is about one unit across, so scale points to suit your world. A `Cell` ha
 | `quad.turned(n)`, `quad.center()`, `quad.area()` | The shape with its artwork standing on side n, its middle and its size |
 
 A grid's calls fail with a `Problem` for an id that the grid doesn't have, or a place outside its range, which is about two billion units each way.
+
+Windows, discs and plots are *areas*. Their points and radii, and cells' centers, are first rounded to about a millionth of a unit, and after that the answers are exact. A point on a cell's side, or a center on a plot's outline, counts as a hair to the east, or on a level line, to the north. An area is refused whole: as `:out_of_range` if it reaches out of range or has a number that isn't finite, and otherwise as `:too_large` if it has more than `max_cells`.
+
+**A plot is also too large if its outline is longer than 4,000 + 8 × `max_cells` units.** That bounds the work for a hair-thin one.
 
 Ids work as Map keys, and can be saved as JSON or bytes. Save the seed and options with them, and not the grid. Pass options as in `Grid(7, Options { patch_radius: 3 })`.
 

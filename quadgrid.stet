@@ -154,6 +154,13 @@ pub fn Grid.disc(edit self, middle: Point, radius: F64, max_cells: Size) -> List
   @cells_of(area.disc(middle, radius), max_cells)
 }
 
+// The cells whose centers are inside a closed outline, by the odd-even rule. A center that's on it
+// counts as a hair to the east, or on a level edge, to the north. It's also too large if it's
+// longer than 4,000 units and 8 for each of `max_cells`. See `window` for the rest.
+pub fn Grid.plot(edit self, points: [Point], max_cells: Size) -> List<Cell> fails Problem {
+  @cells_of(area.plot(points), max_cells)
+}
+
 pub fn Grid.patch_of(self, id: CellId) -> PatchId fails Problem {
   claim never panics except ["deep recursion"]
   claim terminates

@@ -2,12 +2,13 @@
 import arrays
 import vectors { vec2 }
 import ./disc { Disc }
-import ./geometry { Spot, to_point, to_spot }
+import ./geometry { Spot, ticks_per_unit, to_point, to_spot }
+import ./plot { Plot }
 import ./problem { Problem }
 import ./quad { Point, Quad }
 import ./rect { Rect }
 
-pub type Area = window(Rect) | disc(Disc)
+pub type Area = window(Rect) | disc(Disc) | plot(Plot)
 
 pub fn window(corner: Point, opposite: Point) -> Area fails Problem {
   :window(Rect(rounded(corner), rounded(opposite)))
@@ -20,6 +21,8 @@ pub fn disc(middle: Point, radius: F64) -> Area fails Problem {
   :disc(Disc { middle: rounded(middle), radius: rounded(vec2(max(radius, -1.0), 0.0)).x })
 }
 
+pub fn plot(points: [Point]) -> Area fails Problem { :plot(Plot(points.map(rounded))) }
+
 fn rounded(point: Point) -> Spot fails Problem { to_spot(point) else fail :out_of_range }
 
 // Spots of the area, among them one that's nearest to each side of the grid's range.
@@ -27,7 +30,13 @@ pub fn Area.outermost(self) -> List<Spot> {
   match self {
     :window(window) => copy window.corners()[..]
     :disc(disc) => disc.outermost()
+    :plot(plot) => plot.points
   }
+}
+
+// A hair-thin plot has few cells, but each one along it has to be tried, so its length is limited.
+pub fn Area.is_too_long(self, max_cells: Size) -> Bool {
+  self is :plot(plot) and plot.length > (4000 + 8 * i128(max_cells)) * ticks_per_unit
 }
 
 // Whether a rectangle has any point of the area, or of its outline.
@@ -35,6 +44,7 @@ pub fn Area.touches(self, rect: Rect) -> Bool {
   match self {
     :window(window) => window.touches(rect)
     :disc(disc) => disc.touches(rect)
+    :plot(plot) => plot.touches(rect)
   }
 }
 
@@ -43,6 +53,7 @@ pub fn Area.gets(self, cell: [Spot; 4]) -> Bool {
   match self {
     :window(window) => window.meets_cell(cell)
     :disc(disc) => disc.has(center_of(cell))
+    :plot(plot) => plot.has(center_of(cell))
   }
 }
 

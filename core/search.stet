@@ -11,7 +11,8 @@ fn Grid.cells_of(edit self, area: Area, max_cells: Size) -> List<Cell> fails Pro
     starts.push(id)
   }
 
-  found = @spread(area, starts[..1], max_cells) else fail :too_large
+  if area.is_too_long(max_cells) { fail :too_large }
+  found = @spread(area, starts.first_items(1), max_cells) else fail :too_large
   var cells = List<Cell>()
   for id in found.sorted_by(ids.order_of) { cells.push(@make_cell(id)) }
   cells
