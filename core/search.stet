@@ -3,27 +3,50 @@ part of quadgrid
 
 fn Grid.cells_of(edit self, area: Area, max_cells: Size) -> List<Cell> fails Problem {
   @relaxation.trim(@cache_limit)
-  var starts = List<CellId>()
-  for spot in area.outermost() {
-    if not spot.is_in_reach() { fail :out_of_range }
-    id = @find_cell(spot)
-    @check_cell(id)
-    starts.push(id)
-  }
-
+  @check_rim(area)
   if area.is_too_long(max_cells) { fail :too_large }
-  found = @spread(area, starts.first_items(1), max_cells) else fail :too_large
+  spot = area.outermost().first() else return []
+  found = @spread(area, [@find_cell(spot)], max_cells, none) else fail :too_large
   var cells = List<Cell>()
   for id in found.sorted_by(ids.order_of) { cells.push(@make_cell(id)) }
   cells
 }
 
+// How many cells are tried at the rim. Trying all those along a huge area wouldn't be prompt.
+const rim_visits = 2000
+
+// Refuses an area that reaches out of range, before its size is known. The rim is ragged, so that
+// can happen between outermost spots that are in range.
+fn Grid.check_rim(edit self, area: Area) fails Problem {
+  var starts = List<CellId>()
+  for spot in area.outermost() {
+    if not spot.is_in_reach() { fail :out_of_range }
+    vertex = geometry.vertex_near(spot)
+    if max(vertex.q.abs(), vertex.r.abs()) + @drift() < lattice.max_coordinate { continue }
+    id = @find_cell(spot)
+    @check_cell(id)
+    starts.push(id)
+  }
+
+  _ = @spread(area, starts, rim_visits, rim_visits)
+}
+
+// How many steps of the lattice a cell's vertex can be from any of the cell's points, or from the
+// vertex nearest to one. This rounds up the bound in `tiling.owner_is_the_only_one`.
+fn Grid.drift(self) -> Int { 24 * @rounds + 2 }
+
 // Visits the starts, and crosses each side that may touch the area. Gives the cells that the area
-// gets, or none if they're too many.
-fn Grid.spread(edit self, area: Area, starts: [CellId], max_cells: Size) -> List<CellId>?
-    fails Problem {
+// gets, or none if that would go over a limit.
+fn Grid.spread(
+  edit self,
+  area: Area,
+  starts: [CellId],
+  max_cells: Size,
+  max_visits: Size?,
+) -> List<CellId>? fails Problem {
   var reached = Set.of(starts), visited = 0, found = List<CellId>()
   while visited < reached.size {
+    if max_visits == visited { return none }
     id = reached.key_at(visited)
     outline = @spots(mesh.corners(@pairing(), id))
     if area.gets(outline) {
