@@ -39,6 +39,53 @@ pub fn Area.is_too_long(self, max_cells: Size) -> Bool {
   self is :plot(plot) and plot.length > (4000 + 8 * i128(max_cells)) * ticks_per_unit
 }
 
+// A number of cells that the area surely has, if no point of a cell is more than `drift` steps of
+// the lattice from its vertex. This is for refusing a huge area at once, and is 0 for a small one.
+pub fn Area.fewest_cells(self, drift: Int) -> i128 {
+  // A step along both of the lattice's axes is less than four units long.
+  margin = 4 * drift * ticks_per_unit
+  bounds = @bounds() else return 0
+  (width, height) = ((bounds.east - bounds.west) / blocks, (bounds.north - bounds.south) / blocks)
+
+  // A window that's too thin for the blocks still has cells all along it.
+  along = if self is :window(_) { blocks * max(width, height) / (2 * margin) } else { 0 }
+  if blocks * min(width, height) < 2 * margin { return along }
+
+  var held = 0
+  for at in 0..blocks * blocks {
+    (west, south) = (bounds.west + at % blocks * width, bounds.south + at / blocks * height)
+    block = Rect { west, east: west + width, south, north: south + height }
+    if @holds(block.grown(margin)) { held += 1 }
+  }
+
+  // Any 3 by 2 units have a vertex, and a vertex has three cells or more.
+  max(along, i128(3 * held) * (width / (3 * ticks_per_unit)) * (height / (2 * ticks_per_unit)))
+}
+
+// How many blocks an area's bounds are cut into, along each axis.
+const blocks = 32
+
+fn Area.bounds(self) -> Rect? {
+  match self {
+    :window(window) => window
+    :disc(disc) => if disc.radius < 0 {
+      none
+    } else {
+      Rect(disc.middle, disc.middle).grown(disc.radius)
+    }
+    :plot(plot) => plot.bounds()
+  }
+}
+
+// Whether all of a rectangle is in the area. This may say no if it touches the outline.
+fn Area.holds(self, rect: Rect) -> Bool {
+  match self {
+    :window(window) => rect.corners().all(corner => window.nearest_to(corner) == corner)
+    :disc(disc) => rect.corners().all(corner => disc.has(corner))
+    :plot(plot) => plot.has(rect.corners()[0]) and not plot.outline_touches(rect)
+  }
+}
+
 // Whether a rectangle has any point of the area, or of its outline.
 pub fn Area.touches(self, rect: Rect) -> Bool {
   match self {

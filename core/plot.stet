@@ -40,6 +40,11 @@ fn bands_of(rect: Rect, height: Int) -> (Int, Int) {
   (rect.south.floor_div(height), rect.north.floor_div(height))
 }
 
+pub fn Plot.bounds(self) -> Rect? {
+  (xs, ys) = (@points.map(point => point.x), @points.map(point => point.y))
+  Rect { west: try xs.min(), east: try xs.max(), south: try ys.min(), north: try ys.max() }
+}
+
 // Whether a ray going east from a spot crosses the outline an odd number of times.
 pub fn Plot.has(self, spot: Spot) -> Bool {
   segments = @bands.get(spot.y.floor_div(@band_height)) else return false
@@ -48,7 +53,7 @@ pub fn Plot.has(self, spot: Spot) -> Bool {
 
 pub fn Plot.touches(self, rect: Rect) -> Bool { @has(rect.corners()[0]) or @outline_touches(rect) }
 
-fn Plot.outline_touches(self, rect: Rect) -> Bool {
+pub fn Plot.outline_touches(self, rect: Rect) -> Bool {
   (first, last) = bands_of(rect, @band_height)
   for band in first..last + 1 {
     segments = @bands.get(band) else continue

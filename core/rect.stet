@@ -18,6 +18,15 @@ pub fn Rect.corners(self) -> [Spot; 4] {
   ]
 }
 
+pub fn Rect.grown(self, margin: Int) -> Rect {
+  Rect {
+    west: @west - margin,
+    east: @east + margin,
+    south: @south - margin,
+    north: @north + margin,
+  }
+}
+
 pub fn Rect.nearest_to(self, spot: Spot) -> Spot {
   Spot { x: spot.x.clamp(@west, @east), y: spot.y.clamp(@south, @north) }
 }

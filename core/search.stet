@@ -4,7 +4,7 @@ part of quadgrid
 fn Grid.cells_of(edit self, area: Area, max_cells: Size) -> List<Cell> fails Problem {
   @relaxation.trim(@cache_limit)
   @check_rim(area)
-  if area.is_too_long(max_cells) { fail :too_large }
+  if area.is_too_long(max_cells) or area.fewest_cells(@drift()) > max_cells { fail :too_large }
   spot = area.outermost().first() else return []
   found = @spread(area, [@find_cell(spot)], max_cells, none) else fail :too_large
   var cells = List<Cell>()

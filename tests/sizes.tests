@@ -1,0 +1,29 @@
+// Areas that are too large, or nearly so.
+import quadgrid { Grid, Options }
+import vectors { vec2 }
+
+test "a huge area is too large, even if more cells are allowed than could ever be listed" {
+  var grid = Grid(7, Options { patch_radius: each(1, 4, 1 << 29) })
+  max_cells = each(0, 2000, 1_000_000_000_000)
+  corners = [vec2(-1e9, -1e9), vec2(1e9, -1e9), vec2(1e9, 1e9), vec2(-1e9, 1e9)]
+  expect grid.window(corners[0], corners[2], max_cells) fails :too_large
+  expect grid.plot(corners, max_cells) fails :too_large
+  expect grid.disc(vec2(0.0, 0.0), 1e9, max_cells) fails :too_large
+}
+
+test "so is a window that's a very long line" {
+  var grid = Grid(7)
+  expect grid.window(vec2(-1e9, 0.0), vec2(1e9, 0.0), 1_000_000) fails :too_large
+  expect grid.window(vec2(0.0, 0.0), vec2(0.0, 1e4), 100) fails :too_large
+}
+
+test "an area that's large enough to be sized up first is still given if it just fits" {
+  var grid = Grid(7, Options { rounds: 0 })
+  (corner, middle) = (vec2(100.0, 70.0), vec2(50.0, 35.0))
+  triangle = [vec2(0.0, 0.0), vec2(100.0, 0.0), corner]
+  (view, board) = (grid.window(triangle[0], corner, 10_000), grid.disc(middle, 50.0, 10_000))
+  district = grid.plot(triangle, 10_000)
+  expect grid.window(triangle[0], corner, view.size) == view
+  expect grid.disc(middle, 50.0, board.size) == board
+  expect grid.plot(triangle, district.size) == district
+}
