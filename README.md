@@ -44,6 +44,7 @@ A cell is about one unit across, so scale points to suit your world. A `Cell` ha
 | `grid.across(side)` | The same side, as the cell beyond has it |
 | `grid.cells_around(corner_id)` | The three to six cells that meet at a corner |
 | `grid.row(side, max_cells)` | The row that leaves by a side: its `exits`, its `cells()`, and whether it `is_loop`. `side.opposite()` goes the other way. Most rows run on and on, so `max_cells` has to fit in memory. |
+| `grid.pieces(ids)` | The pieces that some cells make, each with its `cells`, its `outer` loop and its `holes`. A loop has `sides`, and the `points` where they start. |
 | `quad.bend(art)`, `quad.unbend(point)` | Where a point of artwork in the unit square lands, and the reverse. Slanted lines curve, so bend several points along one. |
 | `quad.turned(n)`, `quad.center()`, `quad.area()` | The shape with its artwork standing on side n, its middle and its size |
 
@@ -52,6 +53,8 @@ A grid's calls fail with a `Problem` for an id that the grid doesn't have, or a 
 Windows, discs and plots are *areas*. Their points and radii, and cells' centers, are first rounded to about a millionth of a unit, and after that the answers are exact. A point on a cell's side, or a center on a plot's outline, counts as a hair to the east, or on a level line, to the north. An area is refused whole: as `:out_of_range` if it reaches out of range or has a number that isn't finite, and otherwise as `:too_large` if it has more than `max_cells`.
 
 **A plot is also too large if its outline is longer than 4,000 + 8 × `max_cells` units.** That bounds the work for a hair-thin one.
+
+Cells join into a piece across sides, and never by a corner alone. A loop's sides are those of the piece's own cells, with the piece on the left, so outer loops go counterclockwise, and holes clockwise. No loop passes a corner twice: where a ring closes only at a corner, its hole touches the outer loop there. An island in a hole is its own piece. No order in an answer depends on the order of your ids, or on earlier calls.
 
 Ids work as Map keys, and can be saved as JSON or bytes. Save the seed and options with them, and not the grid. Pass options as in `Grid(7, Options { patch_radius: 3 })`.
 

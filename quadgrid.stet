@@ -9,6 +9,7 @@ pub module
 part core/search
 
 import ./core/area { Area }
+import ./core/borders
 import ./core/geometry { Spot, encloses, is_convex, to_point, to_spot }
 import ./core/ids
 import ./core/lattice
@@ -56,6 +57,13 @@ pub data Cell { id: CellId, corners: [CornerId; 4], quad: Quad }
 pub data Row { exits: List<Side>, is_loop: Bool }
 
 pub fn Row.cells(self) -> List<CellId> { @exits.map(exit => exit.cell) }
+
+// Cells that join across sides, in the order that a patch has them, and the loops around them.
+pub data Piece { cells: List<CellId>, outer: Loop, holes: List<Loop> }
+
+// sides[i] belongs to a cell of the piece, which is on its left. It runs from points[i] to the next
+// point, and the last side runs back to the first.
+pub data Loop { sides: List<Side>, points: List<Point> }
 
 // The methods that give positions edit the grid, but only to remember their work.
 pub type Grid { relaxation: Relaxation, rounds: Rounds, cache_limit: Size }
@@ -289,6 +297,20 @@ pub fn Grid.cells_around(self, corner: CornerId) -> List<CellId> fails Problem {
   cells
 }
 
+// The pieces that some cells make, each with its borders. The ids may repeat, and their order
+// changes nothing.
+pub fn Grid.pieces(edit self, cells: [CellId]) -> List<Piece> fails Problem {
+  chosen = Set.of(cells.sorted_by(ids.order_of))
+  for id in chosen { @check_cell(id) }
+  var pieces = List<Piece>()
+  for members in borders.pieces_of(@pairing(), chosen) {
+    @relaxation.trim(@cache_limit)
+    pieces.push(@make_piece(members))
+  }
+
+  pieces
+}
+
 fn Grid.pairing(self) -> Pairing { @relaxation.pairing }
 
 fn Grid.check_cell(self, id: CellId) fails Problem {
@@ -305,6 +327,28 @@ fn Grid.make_cell(edit self, id: CellId) -> Cell {
   proof cells_stay_convex(@pairing(), id, corners, @rounds)
   [a, b, c, d] = @spots(corners)
   Cell { id, corners, quad: Quad { corners: [to_point(a), to_point(b), to_point(c), to_point(d)] } }
+}
+
+fn Grid.make_piece(edit self, cells: [CellId]) -> Piece {
+  var loops = List<Loop>(), areas = List<i128>()
+  for sides in borders.loops_around(@pairing(), Set.of(cells)) {
+    spots = @starts_of(sides)
+    areas.push(geometry.twice_area(spots))
+    loops.push(Loop { sides, points: spots.map(to_point) })
+  }
+
+  // Holes go clockwise, so their areas are negative.
+  outer = loops.remove(areas.find_where(area => area > 0) else panic("a piece has an outer loop"))
+  Piece { cells, outer, holes: loops }
+}
+
+fn Grid.starts_of(edit self, sides: [Side]) -> List<Spot> {
+  var spots = List<Spot>()
+  for side in sides {
+    spots.push(@relaxation.spot(mesh.corners(@pairing(), side.cell)[side.index], @rounds))
+  }
+
+  spots
 }
 
 // Starts near a spot, and crosses every side that the spot is beyond. Taking just one such side at

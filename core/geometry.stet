@@ -73,6 +73,16 @@ pub fn wide_leftness(a: Spot, b: Spot, c: Spot) -> i128 {
   i128(b.x - a.x) * (c.y - a.y) - i128(b.y - a.y) * (c.x - a.x)
 }
 
+// This is positive for an outline that goes counterclockwise.
+pub fn twice_area(outline: [Spot]) -> i128 {
+  var total: i128 = 0
+  for at in 2..outline.size {
+    total += wide_leftness(outline[0], outline[at - 1], outline[at])
+  }
+
+  total
+}
+
 pub spec fn turns_left(a: Spot, b: Spot, c: Spot) -> Bool {
   opaque
   (b.x - a.x) * (c.y - a.y) > (b.y - a.y) * (c.x - a.x)
