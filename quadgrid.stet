@@ -346,9 +346,16 @@ fn Grid.starts_of(edit self, sides: [Side]) -> List<Spot> {
   var spots = List<Spot>()
   for side in sides {
     spots.push(@relaxation.spot(mesh.corners(@pairing(), side.cell)[side.index], @rounds))
+    @trim_midway(spots.size)
   }
 
   spots
+}
+
+// A thin area or loop leaves dozens of partly nudged corners for each step along it, so a long one
+// has to forget as it goes. A solid area adds about one for each step, and so keeps them all.
+fn Grid.trim_midway(edit self, steps: Size) {
+  if steps % 1024 == 0 { @relaxation.trim(max(@cache_limit, 2 * steps)) }
 }
 
 // Starts near a spot, and crosses every side that the spot is beyond. Taking just one such side at

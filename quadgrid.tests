@@ -87,7 +87,7 @@ test "a few cells that are far apart all stay familiar" {
   expect given.difference(grid.known_after(grid.rounds)).size == 0
 }
 
-type Call = cell_at(i8) | cell(i8) | patch(i8)
+type Call = cell_at(i8) | cell(i8) | patch(i8) | window(i8) | pieces(i8)
 type Calls = List<Call> where it.size <= 12
 type VeryFewRounds = Int where 0 <= it <= 3
 type SmallLimit = Int where 0 <= it <= 1500
@@ -97,6 +97,8 @@ fn Grid.run(edit self, call: Call) {
     :cell_at(x) => _ = @cell_at(vec2(F64(x), 0.0))
     :cell(q) => _ = @cell(@cells_around(CornerId { q, r: 0, site: :vertex })[0])
     :patch(q) => _ = @patch(PatchId { q, r: 0 })
+    :window(x) => _ = @window(vec2(F64(x), 0.0), vec2(F64(x) + 2.0, 1.0), 100)
+    :pieces(q) => _ = @pieces(@cells_around(CornerId { q, r: 0, site: :vertex }))
   }
 }
 
@@ -117,6 +119,22 @@ test "a grid keeps its finished corners while they're within the limit, and neve
     fresh.run(call)
     largest_call = max(largest_call, fresh.known_after(0).size)
     expect grid.known_after(0).size <= 2 * (cache_limit + largest_call)
+  }
+}
+
+test "a long thin area, its border and scattered pieces all forget as they go" {
+  (from, to) = (vec2(0.0, 0.0), vec2(4000.0, 0.0))
+  options = Options { rounds: 2, cache_limit: 0 }
+  var keeps = Grid(7, Options { rounds: 2, cache_limit: 1 << 56 })
+  line = keeps.window(from, to, 10_000)
+  cells = line.map(cell => cell.id)
+  scattered = cells.filter(id => id.q % 5 == 0)
+  var for_area = Grid(7, options), for_border = Grid(7, options), for_pieces = Grid(7, options)
+  expect for_area.window(from, to, 10_000) == line
+  expect for_border.pieces(cells) == keeps.pieces(cells)
+  expect for_pieces.pieces(scattered) == keeps.pieces(scattered)
+  for grid in [for_area, for_border, for_pieces] {
+    expect grid.known_after(0).size < keeps.known_after(0).size / 2
   }
 }
 

@@ -6,10 +6,8 @@ fn Grid.cells_of(edit self, area: Area, max_cells: Size) -> List<Cell> fails Pro
   @check_rim(area)
   if area.is_too_long(max_cells) or area.fewest_cells(@drift()) > max_cells { fail :too_large }
   spot = area.outermost().first() else return []
-  found = @spread(area, [@find_cell(spot)], max_cells, none) else fail :too_large
-  var cells = List<Cell>()
-  for id in found.sorted_by(ids.order_of) { cells.push(@make_cell(id)) }
-  cells
+  cells = @spread(area, [@find_cell(spot)], max_cells, none) else fail :too_large
+  cells.sorted_by(cell => ids.order_of(cell.id))
 }
 
 // How many cells are tried at the rim. Trying all those along a huge area wouldn't be prompt.
@@ -43,8 +41,8 @@ fn Grid.spread(
   starts: [CellId],
   max_cells: Size,
   max_visits: Size?,
-) -> List<CellId>? fails Problem {
-  var reached = Set.of(starts), visited = 0, found = List<CellId>()
+) -> List<Cell>? fails Problem {
+  var reached = Set.of(starts), visited = 0, found = List<Cell>()
   while visited < reached.size {
     if max_visits == visited { return none }
     id = reached.key_at(visited)
@@ -52,7 +50,7 @@ fn Grid.spread(
     if area.gets(outline) {
       if not id.is_in_range() { fail :out_of_range }
       if found.size == max_cells { return none }
-      found.push(id)
+      found.push(@make_cell(id))
     }
 
     for index in 0..4 {
@@ -62,6 +60,7 @@ fn Grid.spread(
     }
 
     visited += 1
+    @trim_midway(visited)
   }
 
   found
