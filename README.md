@@ -24,7 +24,7 @@ fn main() {
 }
 ```
 
-demo/main.stet draws a whole village:
+demo/main.stet draws a walled town and its fields:
 
     stet build demo/main.stet -o tmp/village
     tmp/village 7 > tmp/village.svg

@@ -1,7 +1,8 @@
-// Prints an SVG of a village on seven patches. The roads are rows of the grid, and each tile is
-// square artwork that's bent to fit its cell. Its one optional argument is the seed.
+// Prints an SVG of a walled town. The picture is a window, the town is a disc and the roads are
+// rows of the grid. Each tile is square artwork that's bent to fit its cell. Its one optional
+// argument is the seed.
 import markup
-import quadgrid { Cell, CellId, Grid, Options, PatchId, Point, Quad, Side }
+import quadgrid { Cell, CellId, Grid, Options, PatchId, Piece, Point, Quad, Side }
 import random { Rng }
 import vectors { vec2 }
 
@@ -25,8 +26,22 @@ const field = [
 
 const pond = [Block { color: "#6fb1cf", x: (0.0, 0.75), y: (0.0, 0.75) }]
 
+// These stand on a side of the town's border. A gate is two towers, with the road between them.
+const wall = [Block { color: "#77726b", x: (-0.08, 1.08), y: (-0.11, 0.11) }]
+
+const gate = [
+  Block { color: "#4d4944", x: (-0.14, 0.22), y: (-0.26, 0.26) },
+  Block { color: "#4d4944", x: (0.78, 1.14), y: (-0.26, 0.26) },
+]
+
+// How far the picture and the town reach from the origin.
+const picture_reach = 19.0
+const town_radius = 10.0
+
+const greens = ["#a9c97f", "#9cc074", "#b4d08a"]
+
 // Patches that touch get different greens.
-const greens = ["#a9c97f", "#9cc074", "#b4d08a", "#9cc074", "#b4d08a", "#9cc074", "#b4d08a"]
+fn green_of(patch: PatchId) -> Str { greens[(patch.q - patch.r).floor_mod(3)] }
 
 fn coordinates(points: [Point]) -> Text {
   points.map(point => "{point.x.to_fixed(3)},{(-point.y).to_fixed(3)}").join(" ")
@@ -46,7 +61,7 @@ fn lay_roads(grid: Grid, cells: [Cell], edit rng: Rng) -> Set<Side> {
   var ends = Set<Side>()
   for cell in rng.sample(cells, 4) {
     start = cell.id.side(rng.below(4))
-    for exit in grid.row(start, 30).exits + grid.row(start.opposite(), 30).exits {
+    for exit in grid.row(start, 80).exits + grid.row(start.opposite(), 80).exits {
       ends.extend([exit, exit.opposite()])
     }
   }
@@ -81,21 +96,39 @@ fn draw_tile(edit shapes: List<Html>, grid: Grid, roads: Set<Side>, cell: Cell, 
   }
 }
 
-fn village(seed: Int) -> Html {
-  var grid = Grid(seed, Options { patch_radius: 3 }), rng = random.new(seed)
-  middle = PatchId { q: 0, r: 0 }
-  middle_cells = grid.patch(middle)
-  roads = lay_roads(grid, middle_cells, edit rng)
-  var ground = List<Html>(), tiles = List<Html>()
-  for at, patch in [middle] + middle.neighbors() {
-    for cell in grid.patch(patch) {
-      ground.push("<polygon fill='{greens[at]}' points='{coordinates(cell.quad.corners)}'/>\n")
-      draw_tile(edit tiles, grid, roads, cell, edit rng)
-    }
+// A disc may have a stray cell that touches it only by a corner, and that stays outside the wall.
+fn find_town(edit grid: Grid) -> Piece {
+  cells = grid.disc(vec2(0.0, 0.0), town_radius, 1000).map(cell => cell.id)
+  grid.pieces(cells).max_by(piece => piece.cells.size) else panic("the disc has cells")
+}
+
+fn draw_wall(edit grid: Grid, town: Piece, roads: Set<Side>) -> List<Html> {
+  var walls = List<Html>(), gates = List<Html>()
+  for side in town.outer.sides {
+    quad = grid.cell(side.cell).quad.turned(side.index)
+    if roads.has(side) { draw(edit gates, gate, quad) } else { draw(edit walls, wall, quad) }
   }
 
+  walls + gates
+}
+
+fn village(seed: Int) -> Html {
+  var grid = Grid(seed, Options { patch_radius: 3 }), rng = random.new(seed)
+  middle_cells = grid.patch(PatchId { q: 0, r: 0 })
+  roads = lay_roads(grid, middle_cells, edit rng)
+  town = find_town(edit grid)
+  corner = vec2(picture_reach, picture_reach)
+  var ground = List<Html>(), tiles = List<Html>()
+  for cell in grid.window(-corner, corner, 2000) {
+    green = green_of(grid.patch_of(cell.id))
+    ground.push("<polygon fill='{green}' points='{coordinates(cell.quad.corners)}'/>\n")
+    draw_tile(edit tiles, grid, roads, cell, edit rng)
+  }
+
+  tiles.append(draw_wall(edit grid, town, roads))
+  view = "{-corner.x} {-corner.y} {2.0 * corner.x} {2.0 * corner.y}"
   """
-    <svg xmlns="http://www.w3.org/2000/svg" width="950" height="950" viewBox="-19 -19 38 38">
+    <svg xmlns="http://www.w3.org/2000/svg" width="950" height="950" viewBox="{view}">
     <g stroke="#6f9654" stroke-width="0.04">{ground}</g>
     {tiles}</svg>
     """

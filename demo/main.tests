@@ -4,3 +4,53 @@ test "a village has roads, houses and fields, and depends on its seed" {
   expect [road[0], house[1], field[0]].all(block => picture.contains(block.color))
   expect picture != village(8).text()
 }
+
+// The shapes of one color, as they're read back from a picture.
+fn shapes_in(picture: Str, color: Str) -> List<Quad> {
+  picture.lines().filter(line => line.contains(color)).map(line => {
+    (_, after) = line.cut_text("points=")
+    numbers = (after else panic("it's a polygon")).split_in(ascii_set("'\", "))
+      .filter_map(word => word.to_float())
+    [a, b, c, d] =
+      [0, 2, 4, 6].map(at => vec2(numbers[at], -numbers[at + 1])) else panic("it has four")
+    Quad { corners: [a, b, c, d] }
+  })
+}
+
+fn covers(shapes: [Quad], point: Point) -> Bool {
+  shapes.any(shape => {
+    (shape.corners[0] - point).length() < 3.0
+      and shape.unbend(point) is some(art)
+      and (art - 0.5).max_abs_component() <= 0.501
+  })
+}
+
+test "the ground fills the picture, out to its edges" {
+  picture = village(each(7, 8)).text()
+  expect picture.contains(`viewBox="-19 -19 38 38"`)
+  ground = greens.flat_map(green => shapes_in(picture, green))
+  for at in 0..20 * 20 {
+    expect covers(ground, vec2(F64(at % 20), F64(at / 20)) * 2.0 - 19.0)
+  }
+}
+
+test "the wall goes all round the town, and is open just where a road passes" {
+  seed = each(7, 8, 9)
+  picture = village(seed).text()
+  paving = shapes_in(picture, road[0].color).filter(shape => shape.area() > 0.2)
+  (walls, towers) = (shapes_in(picture, wall[0].color), shapes_in(picture, gate[0].color))
+  var grid = Grid(seed, Options { patch_radius: 3 }), gates = 0
+  points = find_town(edit grid).outer.points
+  for at, from in points {
+    way = points[(at + 1) % points.size] - from
+    is_gate = covers(paving, from + way * 0.5)
+    expect covers(walls, from + way * 0.5) != is_gate
+    for share in [0.1, 0.9] {
+      expect covers(if is_gate { towers } else { walls }, from + way * share)
+    }
+
+    if is_gate { gates += 1 }
+  }
+
+  expect gates > 0 and towers.size == 2 * gates
+}
