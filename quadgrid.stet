@@ -6,10 +6,10 @@
 
 pub module
 
-part core/search
+part core/pieces, core/search
 
 import ./core/area { Area }
-import ./core/borders
+import ./core/borders { times_in }
 import ./core/geometry { Spot, encloses, is_convex, to_point, to_spot }
 import ./core/ids
 import ./core/lattice
@@ -300,12 +300,53 @@ pub fn Grid.cells_around(self, corner: CornerId) -> List<CellId> fails Problem {
 // The pieces that some cells make, each with its borders. The ids may repeat, and their order
 // changes nothing.
 pub fn Grid.pieces(edit self, cells: [CellId]) -> List<Piece> fails Problem {
+  claim succeeds == cells.all(id => @has(id))
+  claim if succeeds {
+    every id: CellId {
+      result.count(piece => piece.cells.has(id)) == Int(cells.has(id))
+    }
+  }
+
+  // Each side between a chosen cell and an unchosen one is walked once, and no other side is.
+  claim if succeeds {
+    every side: Side {
+      result.sum(piece => piece.times_walked(side)) == Int(is_border(@pairing(), cells, side))
+    }
+  }
+
+  claim if succeeds {
+    every piece in result { has_true_loops(@pairing(), @rounds, piece) }
+  }
+
+  claim @is_like(old self)
+
   chosen = Set.of(cells.sorted_by(ids.order_of))
   for id in chosen { @check_cell(id) }
   var pieces = List<Piece>()
-  for members in borders.pieces_of(@pairing(), chosen) {
+  groups = borders.pieces_of(@pairing(), chosen)
+  for done, members in groups {
+    invariant @is_like(old self) and pieces.size == done
+    invariant every at, piece in pieces {
+      piece.cells == groups[at] and has_true_loops(@pairing(), @rounds, piece)
+    }
+
+    invariant every id: CellId {
+      pieces.count(piece => piece.cells.has(id)) == groups[..done].count(group => group.has(id))
+    }
+
+    invariant every side: Side {
+      pieces.sum(piece => piece.times_walked(side))
+        == if is_border(@pairing(), cells, side) {
+          groups[..done].count(group => group.has(side.cell))
+        } else {
+          0
+        }
+    }
+
     @relaxation.trim(@cache_limit)
-    pieces.push(@make_piece(members))
+    piece = @make_piece(members)
+    proof piece_has_its_share(@pairing(), @rounds, cells, chosen, piece)
+    pieces.push(piece)
   }
 
   pieces
@@ -327,29 +368,6 @@ fn Grid.make_cell(edit self, id: CellId) -> Cell {
   proof cells_stay_convex(@pairing(), id, corners, @rounds)
   [a, b, c, d] = @spots(corners)
   Cell { id, corners, quad: Quad { corners: [to_point(a), to_point(b), to_point(c), to_point(d)] } }
-}
-
-fn Grid.make_piece(edit self, cells: [CellId]) -> Piece {
-  var loops = List<Loop>(), areas = List<i128>()
-  for sides in borders.loops_around(@pairing(), Set.of(cells)) {
-    spots = @starts_of(sides)
-    areas.push(geometry.twice_area(spots))
-    loops.push(Loop { sides, points: spots.map(to_point) })
-  }
-
-  // Holes go clockwise, so their areas are negative.
-  outer = loops.remove(areas.find_where(area => area > 0) else panic("a piece has an outer loop"))
-  Piece { cells, outer, holes: loops }
-}
-
-fn Grid.starts_of(edit self, sides: [Side]) -> List<Spot> {
-  var spots = List<Spot>()
-  for side in sides {
-    spots.push(@relaxation.spot(mesh.corners(@pairing(), side.cell)[side.index], @rounds))
-    @trim_midway(spots.size)
-  }
-
-  spots
 }
 
 // A thin area or loop leaves dozens of partly nudged corners for each step along it, so a long one

@@ -2,10 +2,12 @@
 part of quadgrid
 
 fn Grid.cells_of(edit self, area: Area, max_cells: Size) -> List<Cell> fails Problem {
+  spots = area.outermost()
+  if not spots.all(spot => spot.is_in_reach()) { fail :out_of_range }
   @relaxation.trim(@cache_limit)
-  @check_rim(area)
+  @check_rim(area, spots)
   if area.is_too_long(max_cells) or area.fewest_cells(@drift()) > max_cells { fail :too_large }
-  spot = area.outermost().first() else return []
+  spot = spots.first() else return []
   cells = @spread(area, [@find_cell(spot)], max_cells, none) else fail :too_large
   cells.sorted_by(cell => ids.order_of(cell.id))
 }
@@ -15,10 +17,14 @@ const rim_visits = 2000
 
 // Refuses an area that reaches out of range, before its size is known. The rim is ragged, so that
 // can happen between outermost spots that are in range.
-fn Grid.check_rim(edit self, area: Area) fails Problem {
+fn Grid.check_rim(edit self, area: Area, outermost: [Spot]) fails Problem {
+  proved require every spot in outermost { spot.is_in_reach() }
+  claim @is_like(old self)
+
   var starts = List<CellId>()
-  for spot in area.outermost() {
-    if not spot.is_in_reach() { fail :out_of_range }
+  for spot in outermost {
+    invariant @is_like(old self) and every id in starts { @is_searchable(id) }
+
     vertex = geometry.vertex_near(spot)
     if max(vertex.q.abs(), vertex.r.abs()) + @drift() < lattice.max_coordinate { continue }
     id = @find_cell(spot)
@@ -42,10 +48,16 @@ fn Grid.spread(
   max_cells: Size,
   max_visits: Size?,
 ) -> List<Cell>? fails Problem {
+  proved require every id in starts { @is_searchable(id) }
+  claim @is_like(old self)
+
   var reached = Set.of(starts), visited = 0, found = List<Cell>()
   while visited < reached.size {
+    invariant @is_like(old self) and every each in reached { @is_searchable(each) }
+
     if max_visits == visited { return none }
     id = reached.key_at(visited)
+    if not id.is_in_reach() { panic("the search stays near its area") }
     outline = @spots(mesh.corners(@pairing(), id))
     if area.gets(outline) {
       if not id.is_in_range() { fail :out_of_range }
@@ -54,6 +66,9 @@ fn Grid.spread(
     }
 
     for index in 0..4 {
+      invariant every each in reached { @is_searchable(each) }
+
+      proof mesh.crossing_back_returns(@pairing(), id.side(index))
       if area.touches(Rect(outline[index], outline[(index + 1) % 4])) {
         reached.add(mesh.across(@pairing(), id.side(index)).cell)
       }
@@ -64,4 +79,9 @@ fn Grid.spread(
   }
 
   found
+}
+
+// Whether a cell is one of the grid's, or would be if the range were wider.
+spec fn Grid.is_searchable(self, id: CellId) -> Bool {
+  id.has_headroom() and mesh.is_cell(@pairing(), id)
 }
