@@ -1,4 +1,5 @@
 // Laws about several calls of the public methods. This file is only here to be proved.
+import ./core/geometry { to_spot }
 import ./quadgrid { Cell, CellId, Grid, Options, PatchId, Point, Side, SideIndex }
 
 // Any two patches put a corner that they share at the same point, bit for bit, whatever their
@@ -70,4 +71,28 @@ pub fn cell_is_in_one_patch(edit grid: Grid, id: CellId, patch: PatchId) -> Proo
   is_its_own = grid.patch_of(id) == patch
   cells = grid.patch(patch)
   proof_only(cells.count(cell => cell.id == id) == if is_its_own { 1 } else { 0 })
+}
+
+// The cell under any point of a window is among the window's cells.
+pub fn window_has_the_cell_under_each_point(
+  edit grid: Grid,
+  corner: Point,
+  opposite: Point,
+  max_cells: Size,
+  point: Point,
+) -> ProofOnly<Bool> {
+  claim if is_between(corner, opposite, point) { succeeds and result }
+
+  cells = grid.window(corner, opposite, max_cells) catch _ { return proof_only(true) }
+  under = grid.cell_at(point)
+  proof_only(cells.any(cell => cell.id == under.id))
+}
+
+// Whether a point is in the rectangle with two opposite corners, once all three are rounded.
+spec fn is_between(corner: Point, opposite: Point, point: Point) -> Bool {
+  to_spot(corner) is some(a)
+    and to_spot(opposite) is some(b)
+    and to_spot(point) is some(spot)
+    and min(a.x, b.x) <= spot.x <= max(a.x, b.x)
+    and min(a.y, b.y) <= spot.y <= max(a.y, b.y)
 }

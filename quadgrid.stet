@@ -18,6 +18,7 @@ import ./core/pairing { Pairing }
 import ./core/patches
 import ./core/problem
 import ./core/proofs/tiling
+import ./core/proofs/windows { View }
 import ./core/quad
 import ./core/rect { Rect }
 import ./core/relaxation { Relaxation, cells_stay_convex, relaxed }
@@ -153,12 +154,22 @@ pub fn Grid.cell_at(edit self, point: Point) -> Cell fails Problem {
 // a patch has them. It's refused if it reaches out of range, or else if it has over `max_cells`.
 pub fn Grid.window(edit self, corner: Point, opposite: Point, max_cells: Size) -> List<Cell>
     fails Problem {
+  claim if succeeds { @are_true_cells(result) and result.size <= max_cells }
+  claim if succeeds {
+    to_spot(corner) is some(a) and to_spot(opposite) is some(b) and @fills(Rect(a, b), result)
+  }
+
+  claim @is_like(old self)
+
   @cells_of(area.window(corner, opposite), max_cells)
 }
 
 // The cells whose centers are no farther than `radius` from the middle. See `window` for the rest.
 pub fn Grid.disc(edit self, middle: Point, radius: F64, max_cells: Size) -> List<Cell>
     fails Problem {
+  claim if succeeds { @are_true_cells(result) and result.size <= max_cells }
+  claim @is_like(old self)
+
   @cells_of(area.disc(middle, radius), max_cells)
 }
 
@@ -166,6 +177,9 @@ pub fn Grid.disc(edit self, middle: Point, radius: F64, max_cells: Size) -> List
 // counts as a hair to the east, or on a level edge, to the north. It's also too large if it's
 // longer than 4,000 units and 8 for each of `max_cells`. See `window` for the rest.
 pub fn Grid.plot(edit self, points: [Point], max_cells: Size) -> List<Cell> fails Problem {
+  claim if succeeds { @are_true_cells(result) and result.size <= max_cells }
+  claim @is_like(old self)
+
   @cells_of(area.plot(points), max_cells)
 }
 

@@ -80,7 +80,7 @@ fn Area.bounds(self) -> Rect? {
 // Whether all of a rectangle is in the area. This may say no if it touches the outline.
 fn Area.holds(self, rect: Rect) -> Bool {
   match self {
-    :window(window) => rect.corners().all(corner => window.nearest_to(corner) == corner)
+    :window(window) => rect.corners().all(corner => window.has(corner))
     :disc(disc) => rect.corners().all(corner => disc.has(corner))
     :plot(plot) => plot.has(rect.corners()[0]) and not plot.outline_touches(rect)
   }

@@ -1,5 +1,8 @@
 // Upright rectangles, with exact edges.
-import ./geometry { Spot, is_beyond, sides_facing }
+part proofs/rect
+
+import ./geometry { Spot, encloses, is_beyond, is_convex, is_inside, sides_facing }
+import ./proofs/winding
 
 // It includes its edges, and may be a line or a point.
 pub data Rect { west: Int, east: Int, south: Int, north: Int }
@@ -31,6 +34,10 @@ pub fn Rect.nearest_to(self, spot: Spot) -> Spot {
   Spot { x: spot.x.clamp(@west, @east), y: spot.y.clamp(@south, @north) }
 }
 
+pub fn Rect.has(self, spot: Spot) -> Bool {
+  @west <= spot.x <= @east and @south <= spot.y <= @north
+}
+
 pub fn Rect.touches(self, other: Rect) -> Bool {
   @west <= other.east and other.west <= @east and @south <= other.north and other.south <= @north
 }
@@ -38,6 +45,18 @@ pub fn Rect.touches(self, other: Rect) -> Bool {
 // Whether a cell has any point of the rectangle, even one between two spots. They're both convex,
 // so that's when each reaches the inner side of every edge of the other.
 pub fn Rect.meets_cell(self, cell: [Spot; 4]) -> Bool {
+  claim if is_convex(cell[0], cell[1], cell[2], cell[3]) and not result {
+    every spot: Spot {
+      not (@has(spot) and encloses(cell[0], cell[1], cell[2], cell[3], spot))
+    }
+  } by {
+    prove every spot: Spot {
+      not (@has(spot) and encloses(cell[0], cell[1], cell[2], cell[3], spot))
+    } by {
+      cell_spans_its_spots(cell[0], cell[1], cell[2], cell[3], spot)
+    }
+  }
+
   cell.any(corner => corner.x > @west)
     and cell.any(corner => corner.y > @south)
     and reaches_down_to(cell, cell.map(corner => corner.x), @east)
@@ -56,5 +75,8 @@ fn reaches_down_to(cell: [Spot; 4], coordinates: [Int], limit: Int) -> Bool {
 }
 
 fn Rect.reaches_inside(self, a: Spot, b: Spot) -> Bool {
+  claim result or every spot: Spot { not (@has(spot) and is_inside(a, b, spot)) }
+
+  proof some_corner_is_as_far_inside(self, a, b)
   @corners().any(corner => not is_beyond(a, b, corner))
 }

@@ -2,6 +2,13 @@
 part of quadgrid
 
 fn Grid.cells_of(edit self, area: Area, max_cells: Size) -> List<Cell> fails Problem {
+  claim if succeeds { @are_true_cells(result) and result.size <= max_cells }
+  claim if succeeds and area is :window(window) and window.has(window.corners()[0]) {
+    @fills(window, result)
+  }
+
+  claim @is_like(old self)
+
   spots = area.outermost()
   if not spots.all(spot => spot.is_in_reach()) { fail :out_of_range }
   @relaxation.trim(@cache_limit)
@@ -49,24 +56,51 @@ fn Grid.spread(
   max_visits: Size?,
 ) -> List<Cell>? fails Problem {
   proved require every id in starts { @is_searchable(id) }
+  claim if succeeds and result is some(cells) { @are_true_cells(cells) and cells.size <= max_cells }
+  claim if succeeds and result is some(cells) and area is :window(window) {
+    if @starts_in(window, starts) { @fills(window, cells) }
+  }
+
   claim @is_like(old self)
 
   var reached = Set.of(starts), visited = 0, found = List<Cell>()
   while visited < reached.size {
     invariant @is_like(old self) and every each in reached { @is_searchable(each) }
+    invariant 0 <= visited <= reached.size and every each in starts { reached.has(each) }
+    invariant @are_true_cells(found) and found.size <= max_cells
+    invariant every cell in found { reached.position(cell.id) is some(at) and at < visited }
+    invariant if area is :window(window) {
+      every at in 0..visited {
+        @view(window).is_explored(reached.key_at(at), reached)
+          and if @view(window).shows(reached.key_at(at)) {
+            found.any(cell => cell.id == reached.key_at(at))
+          }
+      }
+    }
 
     if max_visits == visited { return none }
     id = reached.key_at(visited)
     if not id.is_in_reach() { panic("the search stays near its area") }
     outline = @spots(mesh.corners(@pairing(), id))
+    proof cells_stay_convex(@pairing(), id, @corners_of(id), @rounds)
     if area.gets(outline) {
       if not id.is_in_range() { fail :out_of_range }
       if found.size == max_cells { return none }
       found.push(@make_cell(id))
     }
 
+    spec before = reached
     for index in 0..4 {
       invariant every each in reached { @is_searchable(each) }
+      invariant before.size <= reached.size
+        and every at in 0..before.size { reached.key_at(at) == before.key_at(at) }
+      invariant if area is :window(window) {
+        every done in 0..index {
+          if @view(window).is_near(id.side(done)) {
+            reached.has(mesh.across(@pairing(), id.side(done)).cell)
+          }
+        }
+      }
 
       proof mesh.crossing_back_returns(@pairing(), id.side(index))
       if area.touches(Rect(outline[index], outline[(index + 1) % 4])) {
@@ -78,10 +112,37 @@ fn Grid.spread(
     @trim_midway(visited)
   }
 
+  proof if area is :window(window) and @starts_in(window, starts) {
+    windows.search_misses_no_spot(@view(window), reached, starts[0], window.corners()[0])
+  }
+
   found
 }
 
 // Whether a cell is one of the grid's, or would be if the range were wider.
 spec fn Grid.is_searchable(self, id: CellId) -> Bool {
   id.has_headroom() and mesh.is_cell(@pairing(), id)
+}
+
+// Whether some cells are the grid's own, and each comes once.
+spec fn Grid.are_true_cells(self, cells: [Cell]) -> Bool {
+  cells.all_distinct(cell => cell.id) and every cell in cells { @is_true_to(cell) }
+}
+
+// Whether each spot of a window is in one of some cells.
+spec fn Grid.fills(self, window: Rect, cells: [Cell]) -> Bool {
+  every spot: Spot {
+    if window.has(spot) {
+      any cell in cells { tiling.has_spot(@pairing(), cell.id, @rounds, spot) }
+    }
+  }
+}
+
+spec fn Grid.starts_in(self, window: Rect, starts: [CellId]) -> Bool {
+  corner = window.corners()[0]
+  starts.size > 0 and window.has(corner) and tiling.has_spot(@pairing(), starts[0], @rounds, corner)
+}
+
+spec fn Grid.view(self, window: Rect) -> View {
+  View { pairing: @pairing(), rounds: @rounds, window }
 }

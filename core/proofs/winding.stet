@@ -13,6 +13,18 @@ pub proof fn crossing_back_cancels(a: Spot, b: Spot, spot: Spot) {
   claim crossing(a, b, spot) + crossing(b, a, spot) == 0
 }
 
+// A side that's all to the east of a spot crosses just if it spans the spot's height, and one
+// that's all to the west never does.
+pub proof fn crossing_of_a_clear_side(a: Spot, b: Spot, spot: Spot) {
+  claim if min(a.x, b.x) > spot.x {
+    crossing(a, b, spot) == Int(a.y <= spot.y) - Int(b.y <= spot.y)
+  }
+
+  claim if max(a.x, b.x) <= spot.x or (a.y <= spot.y) == (b.y <= spot.y) {
+    crossing(a, b, spot) == 0
+  }
+}
+
 pub proof fn outline_winds_once(a: Spot, b: Spot, c: Spot, d: Spot, spot: Spot) {
   require is_convex(a, b, c, d)
   claim crossing(a, b, spot) + crossing(b, c, spot) + crossing(c, d, spot) + crossing(d, a, spot)
