@@ -21,7 +21,6 @@ pub fn pieces_of(pairing: Pairing, chosen: Set<CellId>) -> List<List<CellId>> {
     }
 
     invariant every other in left { chosen.has(other) and _rest.has(other) }
-    invariant every piece in pieces { is_cut_off(pairing, chosen, piece) }
     invariant is_cut_off(pairing, chosen, left.keys())
 
     if not left.has(cell) { continue }

@@ -33,7 +33,6 @@ fn Grid.starts_of(edit self, sides: [Side]) -> List<Spot> {
   var spots = List<Spot>()
   for done, side in sides {
     invariant @is_like(old self) and spots.size == done
-    invariant every at, spot in spots { spot == @place_of(borders.start_of(@pairing(), sides[at])) }
 
     spots.push(@relaxation.spot(mesh.corners(@pairing(), side.cell)[side.index], @rounds))
     @trim_midway(spots.size)

@@ -135,5 +135,7 @@ pub proof fn cut_shares_out_spots(whole: Plot, one: Plot, other: Plot, i: Int, j
   crossings_join(points[..i + 1], points[j..], spot)
   crossings_split(points, j, spot)
   crossings_split(points[..j + 1], i, spot)
+
+  // The two parts go along the cut in opposite ways.
   winding.crossing_back_cancels(points[i], points[j], spot)
 }

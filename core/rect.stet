@@ -77,6 +77,5 @@ fn reaches_down_to(cell: [Spot; 4], coordinates: [Int], limit: Int) -> Bool {
 fn Rect.reaches_inside(self, a: Spot, b: Spot) -> Bool {
   claim result or every spot: Spot { not (@has(spot) and is_inside(a, b, spot)) }
 
-  proof some_corner_is_as_far_inside(self, a, b)
   @corners().any(corner => not is_beyond(a, b, corner))
 }

@@ -30,8 +30,6 @@ fn Grid.check_rim(edit self, area: Area, outermost: [Spot]) fails Problem {
 
   var starts = List<CellId>()
   for spot in outermost {
-    invariant @is_like(old self) and every id in starts { @is_searchable(id) }
-
     vertex = geometry.vertex_near(spot)
     if max(vertex.q.abs(), vertex.r.abs()) + @drift() < lattice.max_coordinate { continue }
     id = @find_cell(spot)

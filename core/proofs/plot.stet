@@ -34,9 +34,6 @@ proof fn hits_follow_the_outline(points: [Spot], segments: [Segment], spot: Spot
 
   if points.size >= 3 {
     hits_follow_a_path(points, segments[..segments.size - 1], spot)
-    prove crossing(points[points.size - 1], points[0], spot).abs() <= 1
-  } else if points.size > 0 {
-    winding.crossing_back_cancels(points[0], points[points.size - 1], spot)
   }
 }
 

@@ -1,19 +1,6 @@
 // Proves that a rectangle meets each cell that has one of its spots.
 part of rect
 
-proof fn some_corner_is_as_far_inside(rect: Rect, a: Spot, b: Spot) {
-  spec corner = Spot {
-    x: if a.y > b.y { rect.east } else { rect.west },
-    y: if a.x < b.x { rect.north } else { rect.south },
-  }
-
-  claim every spot: Spot {
-    if rect.has(spot) and is_inside(a, b, spot) { is_inside(a, b, corner) }
-  } by {
-    prove (b.x - a.x) * (corner.y - spot.y) >= 0 and (a.y - b.y) * (corner.x - spot.x) >= 0
-  }
-}
-
 proof fn cell_spans_its_spots(a: Spot, b: Spot, c: Spot, d: Spot, spot: Spot) {
   require is_convex(a, b, c, d)
 
@@ -30,8 +17,6 @@ proof fn cell_spans_its_spots(a: Spot, b: Spot, c: Spot, d: Spot, spot: Spot) {
   side_passes(b, c, spot)
   side_passes(c, d, spot)
   side_passes(d, a, spot)
-  diagonal_has_a_corner_below(a, b, c, d)
-  diagonal_has_a_corner_below(b, c, d, a)
 }
 
 // Whether one of four coordinates is below a limit, or two in a row are on it.
@@ -47,9 +32,4 @@ proof fn side_passes(a: Spot, b: Spot, spot: Spot) {
   }
 
   claim if b.y == spot.y < a.y and is_inside(a, b, spot) { b.x <= spot.x }
-}
-
-proof fn diagonal_has_a_corner_below(a: Spot, b: Spot, c: Spot, d: Spot) {
-  require is_convex(a, b, c, d)
-  claim if a.y == c.y { min(b.y, d.y) < a.y }
 }
