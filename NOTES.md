@@ -2,9 +2,10 @@
 
 ## Open questions
 - Is "too large" good enough for a huge area that only grazes the rim? The rim is ragged, so a window
-  can have its corners in range and still clip a missing cell a million units along its edge. Finding
-  that can't be prompt. Today the 2,000 cells nearest its outermost points are searched, and if
-  none is missing, it's refused as too large. It's refused either way.
+  can have its corners in range and still clip a missing cell anywhere along its edge. Finding that
+  can't always be prompt. Today 2,000 cells around its outermost points are searched, which reaches
+  a few dozen units from them. If it's too large and none of those is missing, it may be refused as
+  too large. It's refused either way.
 
 ## Rules that must always hold
 1. Every cell has exactly four sides and is convex. A nudge that would spoil that is refused.
@@ -31,7 +32,7 @@
 - For a point outside its shape, `unbend` gives a point outside the unit square, or none.
 - A window gets a cell for any point of it, even one that lies between two rounded points.
 - An area reaches out of range if it would list a cell that's out of range, or if a lookup would refuse one of its outermost points. Those are a window's corners, a plot's points, and where a disc comes nearest to each side of the range.
-- That goes for an empty area too: a plot of one or two points, or the middle of a disc with a negative radius.
+- An empty area is refused too if its points are out of range: a plot's one or two, or the middle of a disc with a negative radius.
 - A radius is rounded before its sign is read, so one that rounds to 0 isn't negative.
 - Cells in an area or a piece are in a patch's order: by r, then q, then direction. Pieces go by their first cells. A loop starts at its first side in that order, and holes go by those sides.
 - Of several bad ids that are given for borders, the first in that order is the one refused.

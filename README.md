@@ -21,6 +21,12 @@ fn main() {
     tile = grid.cell(exit.cell).quad.turned(exit.index)
     Console.print("road from {tile.bend(vec2(0.5, 1.0))} to {tile.bend(vec2(0.5, 0.0))}")
   }
+
+  // Cut out a board of at most 500 cells, and walk round it.
+  board = grid.disc(vec2(0.0, 0.0), 6.0, 500)
+  for piece in grid.pieces(board.map(each => each.id)) {
+    Console.print("{piece.cells.size} cells, with a wall through {piece.outer.points}")
+  }
 }
 ```
 
@@ -50,7 +56,7 @@ A cell is about one unit across, so scale points to suit your world. A `Cell` ha
 
 A grid's calls fail with a `Problem` for an id that the grid doesn't have, or a place outside its range, which is about two billion units each way.
 
-Windows, discs and plots are *areas*. Their points and radii, and cells' centers, are first rounded to about a millionth of a unit, and after that the answers are exact. A point on a cell's side, or a center on a plot's outline, counts as a hair to the east, or on a level line, to the north. An area is refused whole: as `:out_of_range` if it reaches out of range or has a number that isn't finite, and otherwise as `:too_large` if it has more than `max_cells`.
+Windows, discs and plots are *areas*. Their points and radii, and cells' centers, are first rounded to about a millionth of a unit, and after that the answers are exact. A point on a cell's side, or a center on a plot's outline, counts as a hair to the east, or on a level line, to the north. An area is refused whole: as `:out_of_range` if it reaches out of range or has a number that isn't finite, and otherwise as `:too_large` if it has more than `max_cells`. A huge one is refused at once, and any other as soon as one cell too many is found. An area that's too large, and clips the range's ragged rim only well away from its corners, may be refused as `:too_large`.
 
 **A plot is also too large if its outline is longer than 4,000 + 8 × `max_cells` units.** That bounds the work for a hair-thin one.
 
@@ -67,6 +73,8 @@ Ids work as Map keys, and can be saved as JSON or bytes. Save the seed and optio
 An option that's outside its range is a mistake, and panics. Check a number from outside with `Rounds.of(n)` or `PatchRadius.of(n)`.
 
 A cell takes roughly 10 µs to make, and a lookup on familiar ground 3 µs. The first lookup in a new place takes about 3 ms, which grows with the cube of `rounds`, to over a second at 50, and to two minutes and 3.6 GB at 200.
+
+A solid area costs about as much for each cell as a patch does. A thin one costs about 0.3 ms for each unit of its length on new ground, whichever way it slants.
 
 A solid map has about one corner for each cell, and a lookup far from any other finishes about 25. So the default `cache_limit` keeps a map of about 90,000 cells familiar, or about 4,000 scattered places. If you jump around more than that, raise it. To get to know a map quickly, ask for its patches first.
 
@@ -89,12 +97,22 @@ These hold for every seed and all options.
 
 Convexity and points are proved of the exact positions, which are whole multiples of 2⁻²⁰ of a unit. `cell_at` first rounds its point to one, and that's proved to move it by at most 10⁻⁵ along each axis.
 
+**Areas and borders.** These too cover the calls that don't panic or run forever, with the same assumption.
+- `window`, `disc` and `plot` give only the grid's own cells, each once, with its true corners, and no more than `max_cells` of them.
+- If a window is given, `cell_at` finds a cell under each point of it, and that cell is among the window's. The point and the window's corners are compared after rounding.
+- A plot counts a point as inside just if a ray from it crosses the outline an odd number of times. When a plot is cut between two of its points, each point that's inside it is inside exactly one part. That `plot` lists just the cells with such centers is only tested.
+- `pieces` refuses just the lists with an id that the grid doesn't have, and puts each chosen cell in exactly one piece.
+- Every side between a chosen cell and an unchosen one is in exactly one loop, once, and that's a loop of its cell's piece. No other side is in any. Each side of a loop ends where the next starts, the last ends where the first starts, and the loop's points are those corners' positions.
+
 **Artwork.** For a shape within four billion units along each axis, each edge of the artwork lands along its side, to within 10⁻⁵ along each axis. Two shapes that are turned to stand on a side that they share meet there, to within twice that.
 
 ## What's only tested
-- `cell`, `patch` and `cell_at` end, and don't panic. Arithmetic and indexes that aren't proved safe are checked at run time, and so is that a search stays near the range. A patch has to fit in memory, which one with a radius in the thousands doesn't.
+- `cell`, `patch`, `cell_at`, the areas and `pieces` end, and don't panic. Arithmetic and indexes that aren't proved safe are checked at run time, and so is that a search stays near the range. A patch has to fit in memory, which one with a radius in the thousands doesn't.
 - Exact positions turn into floats without loss, and a point is rounded to the nearest one.
 - A patch is refused only if part of it is out of range, and a patch id's `neighbors()` are those that touch it.
+- An area has exactly the cells that a plain search finds, in a patch's order, and is refused only for the reasons above. The proofs would allow a window with extra cells, a disc or a plot with the wrong ones, or a refusal of any area.
+- A piece's cells all join up. Its outer loop goes counterclockwise, its holes go clockwise, and no loop passes a corner twice. The order of the ids and earlier calls change nothing.
+- A solid area costs about what a patch does, and a huge one is refused within a second. test/large_areas.stet times those.
 - The pairs are those of a plain shuffle, and the positions those of a plain sweep over a large mesh.
 - A grid remembers what `cache_limit` says, and its memory stays bounded.
 - Nudging makes cells squarer, on the borders too, and leaves them about one unit in area. The proofs would allow a sliver, as long as it's convex.
