@@ -1,5 +1,4 @@
 // The shapes that can be cut out of the grid. Each is all in one piece, counting its outline.
-import arrays
 import vectors { vec2 }
 import ./disc { Disc }
 import ./geometry { Spot, ticks_per_unit, to_point, to_spot }
@@ -106,6 +105,7 @@ pub fn Area.gets(self, cell: [Spot; 4]) -> Bool {
 
 // This goes through floats, so that it's just what a caller gets by rounding `quad.center()`.
 fn center_of(cell: [Spot; 4]) -> Spot {
-  center = Quad { corners: arrays.map(cell, to_point) }.center()
+  [a, b, c, d] = cell
+  center = Quad { corners: [to_point(a), to_point(b), to_point(c), to_point(d)] }.center()
   to_spot(center) else panic("a search stays near the range")
 }

@@ -1,5 +1,3 @@
-import arrays
-
 // Every convex cell on a 4 by 4 lattice, which has every kind of tie with a rectangle.
 fn small_cells() -> List<[Spot; 4]> {
   spots = List.filled_by(16, at => Spot { x: at % 4, y: at / 4 })
@@ -15,7 +13,7 @@ fn small_cells() -> List<[Spot; 4]> {
   cells
 }
 
-fn left(cell: [Spot; 4], side: Int, spot: Spot) -> Int {
+fn left(cell: [Spot], side: Int, spot: Spot) -> Int {
   (a, b) = (cell[side], cell[(side + 1) % 4])
   (b.x - a.x) * (spot.y - a.y) - (b.y - a.y) * (spot.x - a.x)
 }
@@ -23,7 +21,7 @@ fn left(cell: [Spot; 4], side: Int, spot: Spot) -> Int {
 // The points of a cell, in twelfths of a tick. Its sides cross whole lines at multiples of a sixth,
 // so these have a point of any stretch between two crossings.
 fn fine_points(cell: [Spot; 4]) -> List<Spot> {
-  large = arrays.map(cell, spot => Spot { x: 120_000 * spot.x, y: 120_000 * spot.y })
+  large = cell.map(spot => Spot { x: 120_000 * spot.x, y: 120_000 * spot.y })
   List.filled_by(37 * 37, at => Spot { x: at % 37, y: at / 37 }).filter(point => {
     shifted = Spot { x: 10_000 * point.x + 10, y: 10_000 * point.y + 1 }
     [0, 1, 2, 3].all(side => left(large, side, shifted) > 0)
