@@ -1,11 +1,11 @@
 # Notes
 
 ## Open questions
-- Is "too large" good enough for a huge area that only grazes the rim? The rim is ragged, so a window
-  can have its corners in range and still clip a missing cell anywhere along its edge. Finding that
-  can't always be prompt. Today 2,000 cells around its outermost points are searched, which reaches
-  a few dozen units from them. If it's too large and none of those is missing, it may be refused as
-  too large. It's refused either way.
+- Is it all right that some corners stay off their pixels at 2 pixels per unit? Taking every corner to
+  its nearest pixel there would leave about one cell in 70 with a straight or a concave corner, against
+  rule 1. So that last nudge is refused like any other, and about one corner in 70 stays where its
+  rounds left it. None has been seen at 4 or more. The other choices are to allow only 4 and up, or to
+  send such a corner to a pixel that isn't its nearest.
 
 ## Rules that must always hold
 1. Every cell has exactly four sides and is convex. A nudge that would spoil that is refused.
@@ -18,11 +18,16 @@
 8. The cell under any point of a window is among the window's cells.
 9. When I cut a plot in two, between two of its points, each of its cells goes to exactly one part.
 10. Every side between a chosen cell and an unchosen one is in exactly one loop, once. No other side is, and every loop closes.
+11. Pixels per unit change no id, neighbor or row, and no cell's patch. With them off, every answer is as it was before that option.
+12. A lookup gives the cell whose corners, as the grid gives them, surround the point.
 
 ## Other rules
 - Triangles are paired only within a patch, and until no two single ones touch there.
 - A point on a side or a corner belongs to the cell just east of it, or on a level side, just north.
 - A nudge that would put two sides of a cell in line is refused too. The corner stays put for that round.
+- With pixels per unit, each corner gets one last nudge after its rounds, even if there are none, to the nearest whole pixel from the origin. Exactly halfway goes east, or north.
+- Corners take that nudge in the same turns as in a round. So where a cell would be spoiled, it's the corner whose turn would spoil it that stays off its pixel.
+- The points that I give, and cells' centers, are never rounded to pixels.
 - A row may cross itself, and then lists that cell twice.
 - An id doesn't know its grid. One from another seed or patch radius is refused only if this grid happens not to have it.
 - A patch has no size limit, even if it won't fit in memory.
@@ -32,7 +37,9 @@
 - For a point outside its shape, `unbend` gives a point outside the unit square, or none.
 - A window gets a cell for any point of it, even one that lies between two rounded points.
 - An area reaches out of range if it would list a cell that's out of range, or if a lookup would refuse one of its outermost points. Those are a window's corners, a plot's points, and where a disc comes nearest to each side of the range.
+- A huge area that only grazes the rim may be refused as too large, and not as out of range.
 - An empty area is refused too if its points are out of range: a plot's one or two, or the middle of a disc with a negative radius.
 - A radius is rounded before its sign is read, so one that rounds to 0 isn't negative.
 - Cells in an area or a piece are in a patch's order: by r, then q, then direction. Pieces go by their first cells. A loop starts at its first side in that order, and holes go by those sides.
 - Of several bad ids that are given for borders, the first in that order is the one refused.
+- In the demo, the wall never runs through a pond, or between a house and the road that it faces.
