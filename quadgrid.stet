@@ -20,8 +20,9 @@ import ./core/problem
 import ./core/proofs/tiling
 import ./core/proofs/windows { View }
 import ./core/quad
+import ./core/recipe { Recipe }
 import ./core/rect { Rect }
-import ./core/relaxation { Relaxation, cells_stay_convex, relaxed }
+import ./core/relaxation { Relaxation, cells_stay_convex, place_of }
 
 pub type PatchId = patches.PatchId
 pub type PatchRadius = patches.Radius
@@ -34,10 +35,7 @@ pub type SideIndex = ids.SideIndex
 pub type Point = quad.Point
 pub type Quad = quad.Quad
 pub type Problem = problem.Problem
-
-// A first lookup's time and memory grow with the cube of the rounds. At 200 it takes two minutes
-// and 3.6 GB, and far beyond that its recursion runs out of stack.
-pub type Rounds = Int where 0 <= it <= 200
+pub type Rounds = recipe.Rounds
 
 pub data Options {
   // The number of triangles along a patch's side. A patch has about 13 times its square in cells.
@@ -67,11 +65,12 @@ pub data Piece { cells: List<CellId>, outer: Loop, holes: List<Loop> }
 pub data Loop { sides: List<Side>, points: List<Point> }
 
 // The methods that give positions edit the grid, but only to remember their work.
-pub type Grid { relaxation: Relaxation, rounds: Rounds, cache_limit: Size }
+pub type Grid { relaxation: Relaxation, cache_limit: Size }
 
 pub fn Grid.new(seed: Int, options: Options = Options {}) -> Grid {
-  relaxation = Relaxation(Pairing { seed, radius: options.patch_radius })
-  Grid { relaxation, rounds: options.rounds, cache_limit: options.cache_limit }
+  pairing = Pairing { seed, radius: options.patch_radius }
+  relaxation = Relaxation(Recipe { pairing, rounds: options.rounds })
+  Grid { relaxation, cache_limit: options.cache_limit }
 }
 
 // Whether an id names one of this grid's cells. An id from another seed may, by chance.
@@ -143,7 +142,7 @@ pub fn Grid.cell_at(edit self, point: Point) -> Cell fails Problem {
   spot = to_spot(point) else fail :out_of_range
   @relaxation.trim(@cache_limit)
   id = @find_cell(spot)
-  proof tiling.owner_is_the_only_one(@pairing(), id, @rounds, spot)
+  proof tiling.owner_is_the_only_one(@recipe(), id, spot)
   @check_cell(id)
   @make_cell(id)
 }
@@ -329,7 +328,7 @@ pub fn Grid.pieces(edit self, cells: [CellId]) -> List<Piece> fails Problem {
   }
 
   claim if succeeds {
-    every piece in result { has_true_loops(@pairing(), @rounds, piece) }
+    every piece in result { has_true_loops(@recipe(), piece) }
   }
 
   claim @is_like(old self)
@@ -341,7 +340,7 @@ pub fn Grid.pieces(edit self, cells: [CellId]) -> List<Piece> fails Problem {
   for done, members in groups {
     invariant @is_like(old self) and pieces.size == done
     invariant every at, piece in pieces {
-      piece.cells == groups[at] and has_true_loops(@pairing(), @rounds, piece)
+      piece.cells == groups[at] and has_true_loops(@recipe(), piece)
     }
 
     invariant every id: CellId {
@@ -359,14 +358,15 @@ pub fn Grid.pieces(edit self, cells: [CellId]) -> List<Piece> fails Problem {
 
     @relaxation.trim(@cache_limit)
     piece = @make_piece(members)
-    proof piece_has_its_share(@pairing(), @rounds, cells, chosen, piece)
+    proof piece_has_its_share(@recipe(), cells, chosen, piece)
     pieces.push(piece)
   }
 
   pieces
 }
 
-fn Grid.pairing(self) -> Pairing { @relaxation.pairing }
+fn Grid.recipe(self) -> Recipe { @relaxation.recipe }
+fn Grid.pairing(self) -> Pairing { @recipe().pairing }
 
 fn Grid.check_cell(self, id: CellId) fails Problem {
   if not id.is_in_range() { fail :out_of_range }
@@ -379,7 +379,7 @@ fn Grid.make_cell(edit self, id: CellId) -> Cell {
   claim @is_like(old self)
 
   corners = mesh.corners(@pairing(), id)
-  proof cells_stay_convex(@pairing(), id, corners, @rounds)
+  proof cells_stay_convex(@recipe(), id, corners)
   [a, b, c, d] = @spots(corners)
   Cell { id, corners, quad: Quad { corners: [to_point(a), to_point(b), to_point(c), to_point(d)] } }
 }
@@ -422,22 +422,20 @@ fn Grid.find_cell(edit self, spot: Spot) -> CellId {
 
 fn Grid.spots(edit self, corners: [CornerId; 4]) -> [Spot; 4] {
   [
-    @relaxation.spot(corners[0], @rounds),
-    @relaxation.spot(corners[1], @rounds),
-    @relaxation.spot(corners[2], @rounds),
-    @relaxation.spot(corners[3], @rounds),
+    @relaxation.place(corners[0]),
+    @relaxation.place(corners[1]),
+    @relaxation.place(corners[2]),
+    @relaxation.place(corners[3]),
   ]
 }
 
 // The claims above are written in these terms.
 
 // Whether two grids have the same seed, patch radius and rounds, whatever each remembers.
-pub spec fn Grid.is_like(self, other: Grid) -> Bool {
-  @pairing() == other.pairing() and @rounds == other.rounds
-}
+pub spec fn Grid.is_like(self, other: Grid) -> Bool { @recipe() == other.recipe() }
 
 // Where a corner belongs, which depends on nothing that the grid remembers.
-spec fn Grid.place_of(self, corner: CornerId) -> Spot { relaxed(@pairing(), corner, @rounds) }
+spec fn Grid.place_of(self, corner: CornerId) -> Spot { place_of(@recipe(), corner) }
 
 // Whether a cell is cut from a triangle of a patch's hexagon.
 pub spec fn Grid.is_in_patch(self, id: CellId, patch: PatchId) -> Bool {
@@ -515,7 +513,7 @@ pub proof fn every_point_is_in_one_cell(grid: Grid, point: Point) {
 
   spot = to_spot(point) else return
   if not spot.is_within(2_000_000_000) { return }
-  tiling.cells_leave_no_gap(grid.pairing(), grid.rounds, spot)
+  tiling.cells_leave_no_gap(grid.recipe(), spot)
   prove every id: CellId {
     if id.is_in_reach()
         and mesh.is_cell(grid.pairing(), id)
@@ -523,7 +521,7 @@ pub proof fn every_point_is_in_one_cell(grid: Grid, point: Point) {
       grid.is_only_owner(id, spot)
     }
   } by {
-    tiling.owner_is_the_only_one(grid.pairing(), id, grid.rounds, spot)
+    tiling.owner_is_the_only_one(grid.recipe(), id, spot)
   }
 }
 

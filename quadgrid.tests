@@ -84,7 +84,7 @@ test "a few cells that are far apart all stay familiar" {
     given.extend(grid.cell_at(vec2(100.0 * F64(at), 0.0)).corners)
   }
 
-  expect given.difference(grid.known_after(grid.rounds)).size == 0
+  expect given.difference(grid.known_after(grid.recipe().last_round())).size == 0
 }
 
 type Call = cell_at(i8) | cell(i8) | patch(i8) | window(i8) | pieces(i8)

@@ -3,13 +3,13 @@ part of quadgrid
 
 fn Grid.make_piece(edit self, cells: [CellId]) -> Piece {
   proved require every id in cells { @has(id) }
-  claim result.cells == cells and has_true_loops(@pairing(), @rounds, result)
+  claim result.cells == cells and has_true_loops(@recipe(), result)
   claim @is_like(old self)
 
   var loops = List<Loop>(), areas = List<i128>()
   walks = borders.loops_around(@pairing(), Set.of(cells))
   for done, sides in walks {
-    invariant @is_like(old self) and every each in loops { is_true_loop(@pairing(), @rounds, each) }
+    invariant @is_like(old self) and every each in loops { is_true_loop(@recipe(), each) }
     invariant every side: Side {
       loops.sum(each => times_in(each.sides, side))
         == walks[..done].sum(walk => times_in(walk, side))
@@ -34,7 +34,7 @@ fn Grid.starts_of(edit self, sides: [Side]) -> List<Spot> {
   for done, side in sides {
     invariant @is_like(old self) and spots.size == done
 
-    spots.push(@relaxation.spot(mesh.corners(@pairing(), side.cell)[side.index], @rounds))
+    spots.push(@relaxation.place(mesh.corners(@pairing(), side.cell)[side.index]))
     @trim_midway(spots.size)
   }
 
@@ -54,38 +54,30 @@ spec fn Piece.times_walked(self, side: Side) -> Int {
 }
 
 // Whether a piece's loops close, and have each side of its own border once, and no others.
-spec fn has_true_loops(pairing: Pairing, rounds: Rounds, piece: Piece) -> Bool {
+spec fn has_true_loops(recipe: Recipe, piece: Piece) -> Bool {
   opaque
-  is_true_loop(pairing, rounds, piece.outer)
-    and (every hole in piece.holes { is_true_loop(pairing, rounds, hole) })
+  is_true_loop(recipe, piece.outer)
+    and (every hole in piece.holes { is_true_loop(recipe, hole) })
     and every side: Side {
-      piece.times_walked(side) == Int(is_border(pairing, piece.cells, side))
+      piece.times_walked(side) == Int(is_border(recipe.pairing, piece.cells, side))
     }
 }
 
 // Whether a loop closes, and has the point where each of its sides starts.
-spec fn is_true_loop(pairing: Pairing, rounds: Rounds, walk: Loop) -> Bool {
-  borders.closes(pairing, walk.sides)
+spec fn is_true_loop(recipe: Recipe, walk: Loop) -> Bool {
+  borders.closes(recipe.pairing, walk.sides)
     and walk.points.size == walk.sides.size
     and every at, side in walk.sides {
-      identical(
-        walk.points[at],
-        to_point(relaxed(pairing, borders.start_of(pairing, side), rounds)),
-      )
+      identical(walk.points[at], to_point(place_of(recipe, borders.start_of(recipe.pairing, side))))
     }
 }
 
 // A piece's border is its share of the border of all the chosen cells.
-proof fn piece_has_its_share(
-  pairing: Pairing,
-  rounds: Rounds,
-  cells: [CellId],
-  chosen: Set<CellId>,
-  piece: Piece,
-) {
+proof fn piece_has_its_share(recipe: Recipe, cells: [CellId], chosen: Set<CellId>, piece: Piece) {
   require every id: CellId { chosen.has(id) == cells.has(id) }
-  require borders.is_cut_off(pairing, chosen, piece.cells), has_true_loops(pairing, rounds, piece)
+  require borders.is_cut_off(recipe.pairing, chosen, piece.cells), has_true_loops(recipe, piece)
   claim every side: Side {
-    piece.times_walked(side) == Int(is_border(pairing, cells, side) and piece.cells.has(side.cell))
+    piece.times_walked(side)
+      == Int(is_border(recipe.pairing, cells, side) and piece.cells.has(side.cell))
   }
 }

@@ -9,6 +9,7 @@ import ./geometry { Spot, home, is_convex, nudge }
 import ./ids { CellId, CornerId, SideIndex }
 import ./mesh
 import ./pairing { Pairing }
+import ./recipe { Recipe }
 
 // For each cell around a corner, its other three corners.
 type Fan = List<[CornerId; 3]>
@@ -17,15 +18,15 @@ type Fan = List<[CornerId; 3]>
 type Track { fan: Fan, spots: List<Spot> }
 
 pub type Relaxation {
-  pub readonly pairing: Pairing,
+  pub readonly recipe: Recipe,
   tracks: Map<CornerId, Track>,
   // How many corners were remembered after the first job since any were forgotten, or 0 until then.
   base_size: Size = 0,
 }
   // What's remembered is what would be worked out afresh.
-  claim every corner, track in @tracks { is_track_of(@pairing, corner, track) }
+  claim every corner, track in @tracks { is_track_of(@recipe, corner, track) }
 
-pub fn Relaxation.new(pairing: Pairing) -> Relaxation { Relaxation { pairing, tracks: Map() } }
+pub fn Relaxation.new(recipe: Recipe) -> Relaxation { Relaxation { recipe, tracks: Map() } }
 
 // Call this between jobs. Once more than `limit` corners have been added, it keeps at most that
 // many. The next job's don't count as added, or a job that needs more than the limit would have to
@@ -41,13 +42,21 @@ pub fn Relaxation.trim(edit self, limit: Size) {
   @base_size = 0
 }
 
-// Where a corner is after some rounds.
-pub fn Relaxation.spot(edit self, corner: CornerId, rounds: Size) -> Spot {
-  decreases (rounds, Int(corner.site), 1)
-  claim result == relaxed(@pairing, corner, rounds)
-  claim @pairing == old @pairing
+// Where a corner ends up.
+pub fn Relaxation.place(edit self, corner: CornerId) -> Spot {
+  claim result == place_of(@recipe, corner)
+  claim @recipe == old @recipe
 
-  track = @tracks.get_or_insert_by(corner, () => new_track(@pairing, corner))
+  @spot(corner, @recipe.last_round())
+}
+
+// Where a corner is after some rounds.
+fn Relaxation.spot(edit self, corner: CornerId, rounds: Size) -> Spot {
+  decreases (rounds, Int(corner.site), 1)
+  claim result == relaxed(@recipe, corner, rounds)
+  claim @recipe == old @recipe
+
+  track = @tracks.get_or_insert_by(corner, () => new_track(@recipe, corner))
   if rounds < track.spots.size { return track.spots[rounds] }
 
   fan = copy track.fan
@@ -70,14 +79,13 @@ fn Relaxation.look_around(
 ) -> List<[Spot; 3]> {
   require round > 0
   decreases (round, Int(corner.site), 0)
-  claim result == seen_around(@pairing, corner, round, fan)
-  claim @pairing == old @pairing
+  claim result == seen_around(@recipe, corner, round, fan)
+  claim @recipe == old @recipe
 
   var cells = List<[Spot; 3]>()
   for done, [b, c, d] in fan {
     // Tracing one corner may remember others, but never changes where any of them is.
-    invariant @pairing == old @pairing
-      and cells == seen_around(@pairing, corner, round, fan[..done])
+    invariant @recipe == old @recipe and cells == seen_around(@recipe, corner, round, fan[..done])
 
     cells.push([
       @spot(b, rounds_seen(corner, b, round)),
@@ -89,10 +97,10 @@ fn Relaxation.look_around(
   cells
 }
 
-fn new_track(pairing: Pairing, corner: CornerId) -> Track {
-  claim is_track_of(pairing, corner, result)
+fn new_track(recipe: Recipe, corner: CornerId) -> Track {
+  claim is_track_of(recipe, corner, result)
 
-  fan = fan_of(pairing, corner) else panic("only the grid's own corners are relaxed")
+  fan = fan_of(recipe.pairing, corner) else panic("only the grid's own corners are relaxed")
   Track { fan, spots: [home(corner)] }
 }
 
@@ -108,18 +116,23 @@ fn fan_of(pairing: Pairing, corner: CornerId) -> Fan? {
   if sides.is_empty() { none } else { sides.map(side => mesh.corners_after(pairing, side)) }
 }
 
+// Defines where a corner ends up.
+pub spec fn place_of(recipe: Recipe, corner: CornerId) -> Spot {
+  relaxed(recipe, corner, recipe.last_round())
+}
+
 // Defines where a corner is after some rounds, with nothing remembered.
-pub spec fn relaxed(pairing: Pairing, corner: CornerId, rounds: Size) -> Spot {
+pub spec fn relaxed(recipe: Recipe, corner: CornerId, rounds: Size) -> Spot {
   decreases (rounds, Int(corner.site), 2, 0)
 
   if rounds == 0 { return home(corner) }
-  before = relaxed(pairing, corner, rounds - 1)
-  fan = fan_of(pairing, corner) else return before
-  nudge(before, seen_around(pairing, corner, rounds, fan)) else before
+  before = relaxed(recipe, corner, rounds - 1)
+  fan = fan_of(recipe.pairing, corner) else return before
+  nudge(before, seen_around(recipe, corner, rounds, fan)) else before
 }
 
 spec fn seen_around(
-  pairing: Pairing,
+  recipe: Recipe,
   corner: CornerId,
   round: Size,
   fan: [[CornerId; 3]],
@@ -127,25 +140,25 @@ spec fn seen_around(
   require round > 0
   decreases (round, Int(corner.site), 1, fan.size)
   claim result.size == fan.size
-  claim every at, others in fan { result[at] == seen(pairing, corner, round, others) }
+  claim every at, others in fan { result[at] == seen(recipe, corner, round, others) }
 
   last = fan.last() else return []
-  seen_around(pairing, corner, round, fan[..fan.size - 1]) + [seen(pairing, corner, round, last)]
+  seen_around(recipe, corner, round, fan[..fan.size - 1]) + [seen(recipe, corner, round, last)]
 }
 
 // Where the other corners of a cell are when it's a corner's turn in a round.
-spec fn seen(pairing: Pairing, corner: CornerId, round: Size, others: [CornerId; 3]) -> [Spot; 3] {
+spec fn seen(recipe: Recipe, corner: CornerId, round: Size, others: [CornerId; 3]) -> [Spot; 3] {
   require round > 0
   decreases (round, Int(corner.site), 0, 0)
 
   [
-    relaxed(pairing, others[0], rounds_seen(corner, others[0], round)),
-    relaxed(pairing, others[1], rounds_seen(corner, others[1], round)),
-    relaxed(pairing, others[2], rounds_seen(corner, others[2], round)),
+    relaxed(recipe, others[0], rounds_seen(corner, others[0], round)),
+    relaxed(recipe, others[1], rounds_seen(corner, others[1], round)),
+    relaxed(recipe, others[2], rounds_seen(corner, others[2], round)),
   ]
 }
 
-spec fn is_track_of(pairing: Pairing, corner: CornerId, track: Track) -> Bool {
-  fan_of(pairing, corner) == some(track.fan)
-    and every rounds, spot in track.spots { spot == relaxed(pairing, corner, rounds) }
+spec fn is_track_of(recipe: Recipe, corner: CornerId, track: Track) -> Bool {
+  fan_of(recipe.pairing, corner) == some(track.fan)
+    and every rounds, spot in track.spots { spot == relaxed(recipe, corner, rounds) }
 }

@@ -36,23 +36,23 @@ test "tracing on demand gives what sweeping a large mesh does" {
   }
 
   expected = swept(cells.map(cell => mesh.corners(pairing, cell)), rounds)
-  var relaxation = Relaxation(pairing)
+  var relaxation = Relaxation(Recipe { pairing, rounds })
   for cell in mesh.cells_in(pairing, origin) {
     for corner in mesh.corners(pairing, cell) {
-      expect relaxation.spot(corner, rounds) == expected[corner]
+      expect relaxation.place(corner) == expected[corner]
     }
   }
 }
 
 test "trimming forgets corners only when there are too many beyond the first job's" {
-  var relaxation = Relaxation(Pairing { seed: 1, radius: 2 })
+  var relaxation = Relaxation(Recipe { pairing: Pairing { seed: 1, radius: 2 }, rounds: 2 })
   for pass in 1..=2 {
-    _ = relaxation.spot(CornerId { q: 0, r: 0, site: :vertex }, 2)
+    _ = relaxation.place(CornerId { q: 0, r: 0, site: :vertex })
     first = relaxation.tracks.size
     relaxation.trim(0)
     expect relaxation.tracks.size == first
 
-    _ = relaxation.spot(CornerId { q: 99 * pass, r: 0, site: :vertex }, 2)
+    _ = relaxation.place(CornerId { q: 99 * pass, r: 0, site: :vertex })
     both = relaxation.tracks.size
     relaxation.trim(both - first)
     expect relaxation.tracks.size == both
@@ -62,10 +62,10 @@ test "trimming forgets corners only when there are too many beyond the first job
 }
 
 test "trimming keeps the finished corners if they all fit, and otherwise none" {
-  var relaxation = Relaxation(Pairing { seed: 1, radius: 2 })
+  var relaxation = Relaxation(Recipe { pairing: Pairing { seed: 1, radius: 2 }, rounds: 2 })
   for q in [0, 99] {
     relaxation.trim(0)
-    _ = relaxation.spot(CornerId { q, r: 0, site: :east_edge }, 2)
+    _ = relaxation.place(CornerId { q, r: 0, site: :east_edge })
   }
 
   finished = known_after(relaxation, 2)

@@ -42,7 +42,7 @@ fn Grid.check_rim(edit self, area: Area, outermost: [Spot]) fails Problem {
 
 // How many steps of the lattice a cell's vertex can be from any of the cell's points, or from the
 // vertex nearest to one. This rounds up the bound in `tiling.owner_is_the_only_one`.
-fn Grid.drift(self) -> Int { 24 * @rounds + 2 }
+fn Grid.drift(self) -> Int { 24 * @recipe().last_round() + 2 }
 
 // Visits the starts, and crosses each side that may touch the area. Gives the cells that the area
 // gets, or none if that would go over a limit.
@@ -80,7 +80,7 @@ fn Grid.spread(
     id = reached.key_at(visited)
     if not id.is_in_reach() { panic("the search stays near its area") }
     outline = @spots(mesh.corners(@pairing(), id))
-    proof cells_stay_convex(@pairing(), id, @corners_of(id), @rounds)
+    proof cells_stay_convex(@recipe(), id, @corners_of(id))
     if area.gets(outline) {
       if not id.is_in_range() { fail :out_of_range }
       if found.size == max_cells { return none }
@@ -131,16 +131,14 @@ spec fn Grid.are_true_cells(self, cells: [Cell]) -> Bool {
 spec fn Grid.fills(self, window: Rect, cells: [Cell]) -> Bool {
   every spot: Spot {
     if window.has(spot) {
-      any cell in cells { tiling.has_spot(@pairing(), cell.id, @rounds, spot) }
+      any cell in cells { tiling.has_spot(@recipe(), cell.id, spot) }
     }
   }
 }
 
 spec fn Grid.starts_in(self, window: Rect, starts: [CellId]) -> Bool {
   corner = window.corners()[0]
-  starts.size > 0 and window.has(corner) and tiling.has_spot(@pairing(), starts[0], @rounds, corner)
+  starts.size > 0 and window.has(corner) and tiling.has_spot(@recipe(), starts[0], corner)
 }
 
-spec fn Grid.view(self, window: Rect) -> View {
-  View { pairing: @pairing(), rounds: @rounds, window }
-}
+spec fn Grid.view(self, window: Rect) -> View { View { recipe: @recipe(), window } }

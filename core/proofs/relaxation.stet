@@ -1,51 +1,50 @@
 // Proves that relaxing keeps every cell convex, by induction over the turns of every round.
 part of relaxation
 
-pub proof fn cells_stay_convex(
-  pairing: Pairing,
-  cell: CellId,
-  corners: [CornerId; 4],
-  rounds: Size,
-) {
-  require cell.has_headroom(), mesh.is_cell(pairing, cell), mesh.corners(pairing, cell) == corners
+pub proof fn cells_stay_convex(recipe: Recipe, cell: CellId, corners: [CornerId; 4]) {
+  require cell.has_headroom(),
+    mesh.is_cell(recipe.pairing, cell),
+    mesh.corners(recipe.pairing, cell) == corners
   claim is_convex(
-    relaxed(pairing, corners[0], rounds),
-    relaxed(pairing, corners[1], rounds),
-    relaxed(pairing, corners[2], rounds),
-    relaxed(pairing, corners[3], rounds),
+    place_of(recipe, corners[0]),
+    place_of(recipe, corners[1]),
+    place_of(recipe, corners[2]),
+    place_of(recipe, corners[3]),
   )
 
-  if rounds == 0 {
-    starts_convex(pairing, cell, corners)
+  if recipe.last_round() == 0 {
+    starts_convex(recipe.pairing, cell, corners)
   } else {
-    cells_are_convex_midway(pairing, cell, corners, rounds, 6)
+    cells_are_convex_midway(recipe, cell, corners, recipe.last_round(), 6)
   }
 }
 
 pub proof fn cells_are_convex_midway(
-  pairing: Pairing,
+  recipe: Recipe,
   cell: CellId,
   corners: [CornerId; 4],
   round: Size,
   turns: Size,
 ) {
-  require cell.has_headroom(), mesh.is_cell(pairing, cell), mesh.corners(pairing, cell) == corners
+  require cell.has_headroom(),
+    mesh.is_cell(recipe.pairing, cell),
+    mesh.corners(recipe.pairing, cell) == corners
   require round > 0
   decreases round
-  claim is_convex_midway(pairing, corners[0], corners[1], corners[2], corners[3], round, turns)
+  claim is_convex_midway(recipe, corners[0], corners[1], corners[2], corners[3], round, turns)
 
   if round == 1 {
-    starts_convex(pairing, cell, corners)
+    starts_convex(recipe.pairing, cell, corners)
   } else {
-    cells_are_convex_midway(pairing, cell, corners, round - 1, 6)
+    cells_are_convex_midway(recipe, cell, corners, round - 1, 6)
   }
 
-  sites_differ(pairing, cell, corners)
-  is_in_fan(pairing, cell, corners, 0)
-  is_in_fan(pairing, cell, corners, 1)
-  is_in_fan(pairing, cell, corners, 2)
-  is_in_fan(pairing, cell, corners, 3)
-  round_keeps_convex(pairing, corners[0], corners[1], corners[2], corners[3], round, turns)
+  sites_differ(recipe.pairing, cell, corners)
+  is_in_fan(recipe.pairing, cell, corners, 0)
+  is_in_fan(recipe.pairing, cell, corners, 1)
+  is_in_fan(recipe.pairing, cell, corners, 2)
+  is_in_fan(recipe.pairing, cell, corners, 3)
+  round_keeps_convex(recipe, corners[0], corners[1], corners[2], corners[3], round, turns)
 }
 
 proof fn starts_convex(pairing: Pairing, cell: CellId, corners: [CornerId; 4]) {
@@ -89,14 +88,14 @@ proof fn is_in_fan(pairing: Pairing, cell: CellId, corners: [CornerId; 4], at: S
 }
 
 // Where a corner is when the first few sites have had their turns in a round.
-pub spec fn midway(pairing: Pairing, corner: CornerId, round: Size, turns: Int) -> Spot {
+pub spec fn midway(recipe: Recipe, corner: CornerId, round: Size, turns: Int) -> Spot {
   require round > 0
 
-  relaxed(pairing, corner, if Int(corner.site) < turns { round } else { round - 1 })
+  relaxed(recipe, corner, if Int(corner.site) < turns { round } else { round - 1 })
 }
 
 pub spec fn is_convex_midway(
-  pairing: Pairing,
+  recipe: Recipe,
   a: CornerId,
   b: CornerId,
   c: CornerId,
@@ -107,15 +106,15 @@ pub spec fn is_convex_midway(
   require round > 0
 
   is_convex(
-    midway(pairing, a, round, turns),
-    midway(pairing, b, round, turns),
-    midway(pairing, c, round, turns),
-    midway(pairing, d, round, turns),
+    midway(recipe, a, round, turns),
+    midway(recipe, b, round, turns),
+    midway(recipe, c, round, turns),
+    midway(recipe, d, round, turns),
   )
 }
 
 proof fn round_keeps_convex(
-  pairing: Pairing,
+  recipe: Recipe,
   a: CornerId,
   b: CornerId,
   c: CornerId,
@@ -123,35 +122,35 @@ proof fn round_keeps_convex(
   round: Size,
   turns: Size,
 ) {
-  require round > 0, take_turns(a, b, c, d), is_convex_midway(pairing, a, b, c, d, round, 0)
-  require watches(pairing, a, b, c, d), watches(pairing, b, c, d, a)
-  require watches(pairing, c, d, a, b), watches(pairing, d, a, b, c)
+  require round > 0, take_turns(a, b, c, d), is_convex_midway(recipe, a, b, c, d, round, 0)
+  require watches(recipe.pairing, a, b, c, d), watches(recipe.pairing, b, c, d, a)
+  require watches(recipe.pairing, c, d, a, b), watches(recipe.pairing, d, a, b, c)
   decreases turns
-  claim is_convex_midway(pairing, a, b, c, d, round, turns)
+  claim is_convex_midway(recipe, a, b, c, d, round, turns)
 
   if turns == 0 { return }
-  round_keeps_convex(pairing, a, b, c, d, round, turns - 1)
-  if Int(a.site) == turns - 1 { turn_keeps_convex(pairing, a, b, c, d, round) }
-  if Int(b.site) == turns - 1 { turn_keeps_convex(pairing, b, c, d, a, round) }
-  if Int(c.site) == turns - 1 { turn_keeps_convex(pairing, c, d, a, b, round) }
-  if Int(d.site) == turns - 1 { turn_keeps_convex(pairing, d, a, b, c, round) }
+  round_keeps_convex(recipe, a, b, c, d, round, turns - 1)
+  if Int(a.site) == turns - 1 { turn_keeps_convex(recipe, a, b, c, d, round) }
+  if Int(b.site) == turns - 1 { turn_keeps_convex(recipe, b, c, d, a, round) }
+  if Int(c.site) == turns - 1 { turn_keeps_convex(recipe, c, d, a, b, round) }
+  if Int(d.site) == turns - 1 { turn_keeps_convex(recipe, d, a, b, c, round) }
 }
 
 proof fn turn_keeps_convex(
-  pairing: Pairing,
+  recipe: Recipe,
   a: CornerId,
   b: CornerId,
   c: CornerId,
   d: CornerId,
   round: Size,
 ) {
-  require round > 0, take_turns(a, b, c, d), watches(pairing, a, b, c, d)
-  require is_convex_midway(pairing, a, b, c, d, round, Int(a.site))
-  claim is_convex_midway(pairing, a, b, c, d, round, Int(a.site) + 1)
+  require round > 0, take_turns(a, b, c, d), watches(recipe.pairing, a, b, c, d)
+  require is_convex_midway(recipe, a, b, c, d, round, Int(a.site))
+  claim is_convex_midway(recipe, a, b, c, d, round, Int(a.site) + 1)
 
   // This cell is among those that the nudge was shown, and it keeps all of those convex.
-  if fan_of(pairing, a) is some(fan) and fan.find([b, c, d]) is some(at) {
-    cells = seen_around(pairing, a, round, fan)
-    prove cells[at] == seen(pairing, a, round, [b, c, d])
+  if fan_of(recipe.pairing, a) is some(fan) and fan.find([b, c, d]) is some(at) {
+    cells = seen_around(recipe, a, round, fan)
+    prove cells[at] == seen(recipe, a, round, [b, c, d])
   }
 }

@@ -6,17 +6,17 @@
 import ../geometry { Spot, is_convex }
 import ../ids { CellId, CornerId, Side }
 import ../mesh
-import ../pairing { Pairing }
+import ../recipe { Recipe }
 import ../rect { Rect }
-import ../relaxation { cells_stay_convex, relaxed }
+import ../relaxation { cells_stay_convex, place_of }
 import ./tiling { has_spot }
 import ./winding { crossing }
 
 // A window on a grid.
-pub data View { pairing: Pairing, rounds: Size, window: Rect }
+pub data View { recipe: Recipe, window: Rect }
 
 spec fn View.corner(self, cell: CellId, index: Int) -> Spot {
-  relaxed(@pairing, mesh.corners(@pairing, cell)[index.floor_mod(4)], @rounds)
+  place_of(@recipe, mesh.corners(@recipe.pairing, cell)[index.floor_mod(4)])
 }
 
 // Whether the rectangle around a side touches the window.
@@ -27,31 +27,29 @@ pub spec fn View.is_near(self, side: Side) -> Bool {
 // Whether a cell has some spot of the window.
 pub spec fn View.shows(self, cell: CellId) -> Bool {
   opaque
-  any spot: Spot {
-    @window.has(spot) and has_spot(@pairing, cell, @rounds, spot)
-  }
+  any spot: Spot { @window.has(spot) and has_spot(@recipe, cell, spot) }
 }
 
 // Whether each of a cell's sides that's near the window leads to a cell that has been reached.
 pub spec fn View.is_explored(self, cell: CellId, reached: Set<CellId>) -> Bool {
   every index in 0..4 {
-    if @is_near(cell.side(index)) { reached.has(mesh.across(@pairing, cell.side(index)).cell) }
+    if @is_near(cell.side(index)) {
+      reached.has(mesh.across(@recipe.pairing, cell.side(index)).cell)
+    }
   }
 }
 
 pub proof fn search_misses_no_spot(view: View, reached: Set<CellId>, start: CellId, from: Spot) {
   require every cell in reached {
-    cell.has_headroom() and mesh.is_cell(view.pairing, cell) and view.is_explored(cell, reached)
+    cell.has_headroom()
+      and mesh.is_cell(view.recipe.pairing, cell)
+      and view.is_explored(cell, reached)
   }
 
-  require reached.has(start),
-    view.window.has(from),
-    has_spot(view.pairing, start, view.rounds, from)
+  require reached.has(start), view.window.has(from), has_spot(view.recipe, start, from)
   claim every spot: Spot {
     if view.window.has(spot) {
-      any cell in reached {
-        view.shows(cell) and has_spot(view.pairing, cell, view.rounds, spot)
-      }
+      any cell in reached { view.shows(cell) and has_spot(view.recipe, cell, spot) }
     }
   } by {
     cells = reached.keys()
@@ -60,8 +58,8 @@ pub proof fn search_misses_no_spot(view: View, reached: Set<CellId>, start: Cell
       prove side == side.cell.side(side.index) and reached.has(side.cell)
       prove view.is_explored(side.cell, reached)
       far_side_has_no_flow(view, side, from, spot)
-      prove if view.is_near(side) { reached.has(mesh.across(view.pairing, side).cell) }
-      prove if view.is_near(side) { cells.has(mesh.across(view.pairing, side).cell) }
+      prove if view.is_near(side) { reached.has(mesh.across(view.recipe.pairing, side).cell) }
+      prove if view.is_near(side) { cells.has(mesh.across(view.recipe.pairing, side).cell) }
     }
 
     flows_cancel(view, sides, from, spot)
@@ -87,7 +85,7 @@ spec fn owners(view: View, cells: [CellId], spot: Spot) -> Int {
 
 spec fn View.owns(self, cell: CellId, spot: Spot) -> Bool {
   opaque
-  cell.has_headroom() and has_spot(@pairing, cell, @rounds, spot)
+  cell.has_headroom() and has_spot(@recipe, cell, spot)
 }
 
 // A side's crossing, without the part that comes from its ends' lying east of the window. That part
@@ -116,10 +114,11 @@ proof fn far_side_has_no_flow(view: View, side: Side, from: Spot, to: Spot) {
 }
 
 proof fn shared_side_cancels(view: View, side: Side, from: Spot, to: Spot) {
-  require side.cell.has_headroom(), mesh.is_cell(view.pairing, side.cell)
-  claim flow(view, side, from, to) + flow(view, mesh.across(view.pairing, side), from, to) == 0
+  require side.cell.has_headroom(), mesh.is_cell(view.recipe.pairing, side.cell)
+  claim flow(view, side, from, to) + flow(view, mesh.across(view.recipe.pairing, side), from, to)
+    == 0
 
-  mesh.neighbors_share_corners(view.pairing, side)
+  mesh.neighbors_share_corners(view.recipe.pairing, side)
   (a, b) = (view.corner(side.cell, side.index), view.corner(side.cell, side.index + 1))
   winding.crossing_back_cancels(a, b, from)
   winding.crossing_back_cancels(a, b, to)
@@ -128,8 +127,8 @@ proof fn shared_side_cancels(view: View, side: Side, from: Spot, to: Spot) {
 // Whether a side is one of the grid's, and any flow that it has is cancelled by one of some sides.
 spec fn flows_within(view: View, sides: [Side], side: Side, from: Spot, to: Spot) -> Bool {
   side.cell.has_headroom()
-    and mesh.is_cell(view.pairing, side.cell)
-    and (flow(view, side, from, to) == 0 or sides.has(mesh.across(view.pairing, side)))
+    and mesh.is_cell(view.recipe.pairing, side.cell)
+    and (flow(view, side, from, to) == 0 or sides.has(mesh.across(view.recipe.pairing, side)))
 }
 
 proof fn flows_cancel(view: View, sides: [Side], from: Spot, to: Spot) {
@@ -140,8 +139,8 @@ proof fn flows_cancel(view: View, sides: [Side], from: Spot, to: Spot) {
   claim sides.sum(side => flow(view, side, from, to)) == 0
 
   last = sides.last() else return
-  twin = mesh.across(view.pairing, last)
-  mesh.crossing_back_returns(view.pairing, last)
+  twin = mesh.across(view.recipe.pairing, last)
+  mesh.crossing_back_returns(view.recipe.pairing, last)
   shared_side_cancels(view, last, from, to)
   earlier = sides[..sides.size - 1]
   rest = if earlier.find(twin) is some(at) { earlier.without(at) } else { earlier }
@@ -150,9 +149,10 @@ proof fn flows_cancel(view: View, sides: [Side], from: Spot, to: Spot) {
   }
 
   prove every side in rest {
-    mesh.across(view.pairing, side) != last and mesh.across(view.pairing, side) != twin
+    mesh.across(view.recipe.pairing, side) != last
+      and mesh.across(view.recipe.pairing, side) != twin
   } by {
-    mesh.crossing_back_returns(view.pairing, side)
+    mesh.crossing_back_returns(view.recipe.pairing, side)
   }
 
   flows_cancel(view, rest, from, to)
@@ -160,14 +160,14 @@ proof fn flows_cancel(view: View, sides: [Side], from: Spot, to: Spot) {
 }
 
 proof fn flows_round_a_cell(view: View, cell: CellId, from: Spot, to: Spot) {
-  require cell.has_headroom(), mesh.is_cell(view.pairing, cell)
+  require cell.has_headroom(), mesh.is_cell(view.recipe.pairing, cell)
   claim flow(view, cell.side(0), from, to)
       + flow(view, cell.side(1), from, to)
       + flow(view, cell.side(2), from, to)
       + flow(view, cell.side(3), from, to)
     == Int(view.owns(cell, to)) - Int(view.owns(cell, from))
 
-  cells_stay_convex(view.pairing, cell, mesh.corners(view.pairing, cell), view.rounds)
+  cells_stay_convex(view.recipe, cell, mesh.corners(view.recipe.pairing, cell))
   (a, b, c, d) =
     (view.corner(cell, 0), view.corner(cell, 1), view.corner(cell, 2), view.corner(cell, 3))
   winding.outline_winds_once(a, b, c, d, from)
@@ -175,7 +175,10 @@ proof fn flows_round_a_cell(view: View, cell: CellId, from: Spot, to: Spot) {
 }
 
 proof fn flows_add_up(view: View, cells: [CellId], from: Spot, to: Spot) {
-  require every cell in cells { cell.has_headroom() and mesh.is_cell(view.pairing, cell) }
+  require every cell in cells {
+    cell.has_headroom() and mesh.is_cell(view.recipe.pairing, cell)
+  }
+
   decreases cells.size
   claim sides_of(cells).sum(side => flow(view, side, from, to))
     == owners(view, cells, to) - owners(view, cells, from)
