@@ -48,7 +48,7 @@ spec fn is_same_corner(a: Cell, i: SideIndex, b: Cell, j: SideIndex) -> Bool {
 }
 
 // A cell that one grid gave for a point is the very cell that a new grid gives for its id, if they
-// were made with the same seed, patch radius and rounds.
+// were made with the same seed, patch radius, rounds and pixels per unit.
 pub fn saved_id_names_its_cell(
   edit used: Grid,
   point: Point,

@@ -36,6 +36,7 @@ pub type Point = quad.Point
 pub type Quad = quad.Quad
 pub type Problem = problem.Problem
 pub type Rounds = recipe.Rounds
+pub type PixelsPerUnit = geometry.PixelsPerUnit
 
 pub data Options {
   // The number of triangles along a patch's side. A patch has about 13 times its square in cells.
@@ -45,6 +46,9 @@ pub data Options {
   // How many finished corners the grid is sure to remember. With those that it has only partly
   // nudged, it may hold twice this, and what two calls need. This changes no answer.
   cache_limit: Size = 100_000,
+  // Gives each corner one last nudge, to the nearest whole pixel. Like any nudge, that's refused if
+  // a cell would stop being convex, which happens at 2. Positions are still in units.
+  pixels_per_unit: PixelsPerUnit? = none,
 }
 
 // corners[i] names the corner that's at quad.corners[i]. They go counterclockwise.
@@ -68,9 +72,9 @@ pub data Loop { sides: List<Side>, points: List<Point> }
 pub type Grid { relaxation: Relaxation, cache_limit: Size }
 
 pub fn Grid.new(seed: Int, options: Options = Options {}) -> Grid {
-  pairing = Pairing { seed, radius: options.patch_radius }
-  relaxation = Relaxation(Recipe { pairing, rounds: options.rounds })
-  Grid { relaxation, cache_limit: options.cache_limit }
+  Options { patch_radius, rounds, cache_limit, pixels_per_unit } = options
+  pairing = Pairing { seed, radius: patch_radius }
+  Grid { relaxation: Relaxation(Recipe { pairing, rounds, pixels_per_unit }), cache_limit }
 }
 
 // Whether an id names one of this grid's cells. An id from another seed may, by chance.
@@ -431,7 +435,7 @@ fn Grid.spots(edit self, corners: [CornerId; 4]) -> [Spot; 4] {
 
 // The claims above are written in these terms.
 
-// Whether two grids have the same seed, patch radius and rounds, whatever each remembers.
+// Whether two grids have the same seed, patch radius, rounds and pixels, whatever each remembers.
 pub spec fn Grid.is_like(self, other: Grid) -> Bool { @recipe() == other.recipe() }
 
 // Where a corner belongs, which depends on nothing that the grid remembers.

@@ -6,6 +6,9 @@ import ./ids { CornerId, Site }
 // An average cell is about one unit across.
 pub const ticks_per_unit = 1 << 20
 
+// These all divide `ticks_per_unit`, so a pixel is a whole number of ticks.
+pub type PixelsPerUnit = Int where it is 2 | 4 | 8 | 16 | 32 | 64 | 128 | 256 | 512 | 1024
+
 pub data Spot { x: Int, y: Int }
 
 pub fn Spot.is_in_reach(self) -> Bool { -1 << 53 <= @x <= 1 << 53 and -1 << 53 <= @y <= 1 << 53 }
@@ -123,19 +126,38 @@ pub spec fn encloses(a: Spot, b: Spot, c: Spot, d: Spot, spot: Spot) -> Bool {
     and is_inside(d, a, spot)
 }
 
-// Where a corner goes to make its cells squarer, or none if one of them would stop being convex.
-// Each cell is given by its other three corners, counterclockwise.
-pub fn nudge(corner: Spot, cells: [[Spot; 3]]) -> Spot? {
+// What a nudge is for: to make a corner's cells squarer, or to put it on a whole pixel.
+pub type Aim = squares | pixel(PixelsPerUnit)
+
+// Where a nudge takes a corner, or none if one of its cells would stop being convex. Each cell is
+// given by its other three corners, counterclockwise.
+pub fn nudge(corner: Spot, cells: [[Spot; 3]], aim: Aim) -> Spot? {
   claim if result is some(moved) {
     every cell in cells { is_convex(moved, cell[0], cell[1], cell[2]) }
   }
 
   // That's the only reason to refuse.
-  spec wanted = toward_squares(corner, cells)
+  spec wanted = target(corner, cells, aim)
   claim if every cell in cells { is_convex(wanted, cell[0], cell[1], cell[2]) } { result == wanted }
 
-  moved = toward_squares(corner, cells)
+  moved = target(corner, cells, aim)
   if cells.all(cell => stays_convex(moved, cell)) { moved } else { none }
+}
+
+fn target(corner: Spot, cells: [[Spot; 3]], aim: Aim) -> Spot {
+  match aim {
+    :squares => toward_squares(corner, cells)
+    :pixel(pixels_per_unit) => nearest_pixel(corner, pixels_per_unit)
+  }
+}
+
+// Exactly halfway goes east, or north.
+fn nearest_pixel(spot: Spot, pixels_per_unit: PixelsPerUnit) -> Spot {
+  pixel = ticks_per_unit / pixels_per_unit
+  Spot {
+    x: (spot.x + pixel / 2).floor_div(pixel) * pixel,
+    y: (spot.y + pixel / 2).floor_div(pixel) * pixel,
+  }
 }
 
 fn stays_convex(a: Spot, others: [Spot; 3]) -> Bool {

@@ -5,12 +5,12 @@ fn at(x: F64, y: F64) -> Spot {
 const square = [at(1.0, 0.0), at(1.0, 1.0), at(0.0, 1.0)]
 
 test "a corner of a unit square stays where it is" {
-  expect nudge(at(0.0, 0.0), [square]) == at(0.0, 0.0)
+  expect nudge(at(0.0, 0.0), [square], :squares) == at(0.0, 0.0)
 }
 
 test "a corner that's out of place ends up much nearer to it" {
   x = each(-0.3, 0.0, 0.3)
-  moved = nudge(at(x, 0.3), [square]) else panic("the nudge is safe")
+  moved = nudge(at(x, 0.3), [square], :squares) else panic("the nudge is safe")
   expect way(at(0.0, 0.0), moved).length() < way(at(0.0, 0.0), at(x, 0.3)).length() / 2.0
 }
 
@@ -18,8 +18,19 @@ test "a nudge that would make a cell concave is refused" {
   // The large cells pull the corner north-east, through the far side of the shallow one.
   large = [at(2.0, 0.0), at(2.0, 2.0), at(0.0, 2.0)]
   shallow = [at(0.75, -0.65), at(0.6, 0.6), at(-0.65, 0.75)]
-  expect nudge(at(0.0, 0.0), [large, large]) is not none
-  expect nudge(at(0.0, 0.0), [large, large, shallow]) is none
+  expect nudge(at(0.0, 0.0), [large, large], :squares) is not none
+  expect nudge(at(0.0, 0.0), [large, large, shallow], :squares) is none
+}
+
+test "a corner goes to the nearest pixel, and from halfway to the east or north" {
+  (from, to) = each((0.124, 0.0), (0.125, 0.25), (-0.125, 0.0), (-0.126, -0.25), (-0.375, -0.25))
+  expect nudge(at(from, 0.0), [square], :pixel(4)) == at(to, 0.0)
+  expect nudge(at(0.0, from), [square], :pixel(4)) == at(0.0, to)
+}
+
+test "a nudge to a pixel is refused if it would put two sides in line" {
+  expect nudge(at(0.3, 0.3), [square], :pixel(4)) == at(0.25, 0.25)
+  expect nudge(at(0.3, 0.3), [square], :pixel(2)) is none
 }
 
 test "a straight corner doesn't count as convex" {

@@ -63,7 +63,8 @@ fn Relaxation.spot(edit self, corner: CornerId, rounds: Size) -> Spot {
 
   // allow(deep-input): each round adds at most one level for each of the six sites.
   before = @spot(corner, rounds - 1)
-  after = nudge(before, @look_around(corner, rounds, fan)) else before
+  cells = @look_around(corner, rounds, fan)
+  after = nudge(before, cells, @recipe.aim_in(rounds)) else before
   edit spots = @tracks[corner].spots
   if spots.size != rounds { panic("a nudge depends only on those before it") }
   spots.push(after)
@@ -128,7 +129,7 @@ pub spec fn relaxed(recipe: Recipe, corner: CornerId, rounds: Size) -> Spot {
   if rounds == 0 { return home(corner) }
   before = relaxed(recipe, corner, rounds - 1)
   fan = fan_of(recipe.pairing, corner) else return before
-  nudge(before, seen_around(recipe, corner, rounds, fan)) else before
+  nudge(before, seen_around(recipe, corner, rounds, fan), recipe.aim_in(rounds)) else before
 }
 
 spec fn seen_around(

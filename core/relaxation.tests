@@ -19,7 +19,7 @@ fn swept(cells: [[CornerId; 4]], rounds: Size) -> Map<CornerId, Spot> {
       for corner, fan in fans {
         if corner.site != site { continue }
         around = fan.map(others => [spots[others[0]], spots[others[1]], spots[others[2]]])
-        if nudge(spots[corner], around) is some(moved) { spots[corner] = moved }
+        if nudge(spots[corner], around, :squares) is some(moved) { spots[corner] = moved }
       }
     }
   }

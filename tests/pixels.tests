@@ -1,0 +1,103 @@
+// Grids whose corners are on whole pixels.
+import quadgrid { CellId, Grid, Options, PixelsPerUnit, Point, Rounds }
+import vectors { vec2 }
+import ./helpers { h, ids_of }
+
+const west_of_h = CellId { q: 0, r: 0, direction: :north_west }
+const east_of_h = CellId { q: 1, r: 0, direction: :north_west }
+
+fn grid_with(pixels_per_unit: PixelsPerUnit?, rounds: Rounds = 6) -> Grid {
+  Grid(7, Options { rounds, pixels_per_unit })
+}
+
+fn corners_of_h(pixels_per_unit: PixelsPerUnit?, rounds: Rounds = 6) -> List<Point> {
+  var grid = grid_with(pixels_per_unit, rounds)
+  copy grid.cell(h).quad.corners[..]
+}
+
+// Points that are given in pixels.
+fn in_units(pixels: [(Int, Int)], pixels_per_unit: PixelsPerUnit) -> List<Point> {
+  pixels.map(((x, y)) => vec2(F64(x), F64(y)) / F64(pixels_per_unit))
+}
+
+test "corners are on whole pixels, and still given in units" {
+  expect corners_of_h(16)
+    == [vec2(-0.0625, 0.125), vec2(0.75, 0.125), vec2(0.5, 1.0), vec2(-0.375, 0.9375)]
+  expect corners_of_h(16) == in_units([(-1, 2), (12, 2), (8, 16), (-6, 15)], 16)
+  expect corners_of_h(8) == in_units([(0, 1), (6, 1), (4, 8), (-3, 7)], 8)
+  expect corners_of_h(none)[0] == vec2(-0.04544353485107422, 0.15494823455810547)
+}
+
+test "a lookup goes by the new corners" {
+  var grid = grid_with(16), plain = Grid(7), middles_in_h = 0
+  (gained, lost) = (vec2(-0.09375, 0.21875), vec2(0.65625, 0.46875))
+  expect grid.cell_at(gained).id == h and plain.cell_at(gained).id == west_of_h
+  expect grid.cell_at(lost).id == east_of_h and plain.cell_at(lost).id == h
+  for y in -16..32 {
+    for x in -16..32 {
+      if grid.cell_at((vec2(F64(x), F64(y)) + 0.5) / 16.0).id == h { middles_in_h += 1 }
+    }
+  }
+
+  expect middles_in_h == 185
+}
+
+test "a point on a corner still goes to the east, or else to the north" {
+  var grid = grid_with(16)
+  expect corners_of_h(16).map(corner => grid.cell_at(corner).id) == [h, east_of_h, east_of_h, h]
+  expect ids_of(grid.window(vec2(0.5, 1.0), vec2(0.5, 1.0), 2000)) == [east_of_h]
+}
+
+test "windows and their borders go by the new corners" {
+  var grid = grid_with(16), coarser = grid_with(8)
+  corner = vec2(20.0, 12.0)
+  view = ids_of(grid.window(-corner, corner, 2000))
+  [piece] = grid.pieces(view) else panic("it's one piece")
+  expect view.size == 1044 and piece.outer.sides.size == 178
+  expect piece.outer.points.all(point => (point * 16.0).map(F64.round) == point * 16.0)
+  expect coarser.window(-corner, corner, 2000).size == 1042
+
+  line = ids_of(grid.window(vec2(-5.0, 0.5), vec2(5.0, 0.5), 2000))
+  expect line.size == 14
+  expect grid.pieces(line).map(each => each.cells.size).sorted() == [1, 13]
+}
+
+test "plots and discs go by the new centers, which aren't rounded to pixels" {
+  var grid = grid_with(16)
+  (a, b, c, d) = (vec2(0.0, 0.0), vec2(10.0, 0.0), vec2(10.0, 10.0), vec2(0.0, 10.0))
+  square = ids_of(grid.plot([a, b, c, d], 2000))
+  (lower, upper) = (grid.plot([a, b, c], 2000), grid.plot([a, c, d], 2000))
+  expect square.size == 98 and lower.size == 48 and upper.size == 50
+  expect Set.of(ids_of(lower + upper)) == Set.of(square)
+
+  center = vec2(0.203125, 0.546875)
+  expect grid.cell(h).quad.center() == center
+  expect ids_of(grid.disc(center, 0.0, 2000)) == [h]
+}
+
+test "corners go to pixels even with no rounds, and from halfway they go east" {
+  expect corners_of_h(16, 0) == in_units([(0, 0), (18, 0), (9, 15), (-9, 15)], 16)
+
+  var grid = grid_with(1024, 0), plain = grid_with(none, 0)
+  (id, from, to) = each(
+    (CellId { q: 4, r: 0, direction: :east }, 9067.5, 9068.0),
+    (CellId { q: -4, r: 0, direction: :south_east }, -9067.5, -9067.0),
+  )
+  expect plain.cell(id).quad.corners[0] * 1024.0 == vec2(from, 0.0)
+  expect grid.cell(id).quad.corners[0] * 1024.0 == vec2(to, 0.0)
+}
+
+test "corners are on whole pixels far away too" {
+  var grid = grid_with(16)
+  far = vec2(1e9, 5e8)
+  cell = grid.cell_at(far)
+  expect cell.id == CellId { q: 321_321_971, r: 260_802_432, direction: :east }
+  expect cell.quad.corners.map(corner => corner - far)
+    == in_units([(-3, -12), (14, -9), (5, 6), (-10, 2)], 16)
+}
+
+test "pixels per unit are a power of two from 2 to 1,024" {
+  expect PixelsPerUnit.of(each(0, 1, 24, 2048, -16, Int.min_value())) is none
+  expect List.filled_by(5000, n => n).filter(n => PixelsPerUnit.of(n) is not none)
+    == List.filled_by(10, at => 2 << at)
+}
