@@ -70,7 +70,8 @@ test "more rounds than a lookup could finish aren't an option" {
 }
 
 test "a grid that forgets gives the same patches" {
-  var keeps = Grid(5), forgets = Grid(5, Options { cache_limit: 0 })
+  options = Options { pixels_per_unit: each(none, some(2)) }
+  var keeps = Grid(5, options), forgets = Grid(5, Options { ..options, cache_limit: 0 })
   for patch in origin.neighbors() { expect keeps.patch(patch) == forgets.patch(patch) }
 }
 
@@ -106,14 +107,16 @@ test "a grid keeps its finished corners while they're within the limit, and neve
   seed: Int,
   rounds: VeryFewRounds,
   cache_limit: SmallLimit,
+  pixels_per_unit: PixelsPerUnit?,
   calls: Calls,
 ) {
-  options = Options { patch_radius: 1, rounds, cache_limit }
+  options = Options { patch_radius: 1, rounds, cache_limit, pixels_per_unit }
   var grid = Grid(seed, options), largest_call = 0
   for call in calls {
-    finished = grid.known_after(rounds)
+    last_round = grid.recipe().last_round()
+    finished = grid.known_after(last_round)
     grid.run(call)
-    if finished.size <= cache_limit { expect grid.known_after(rounds).has_all(finished) }
+    if finished.size <= cache_limit { expect grid.known_after(last_round).has_all(finished) }
 
     var fresh = Grid(seed, options)
     fresh.run(call)

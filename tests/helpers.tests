@@ -1,5 +1,5 @@
 // What the tests of areas and borders share.
-import quadgrid { Cell, CellId, Grid, Options, Point }
+import quadgrid { Cell, CellId, Grid, Options, PixelsPerUnit, Point }
 import vectors { vec2 }
 
 // The cell that the cases call H, in the grid with seed 7.
@@ -9,11 +9,30 @@ pub const tick = 1.0 / 1_048_576.0
 pub type Radius = Int where 1 <= it <= 6
 pub type FewRounds = Int where 0 <= it <= 3
 
+// Coarse pixels give the most ties, and the coarsest refuse some nudges.
+pub table Pixels | per_unit: PixelsPerUnit {
+  coarsest       | 2
+  coarse         | 4
+  usual          | 16
+  finest         | 1024
+}
+
 // A grid that's quick to make, and a place up to 1.4 billion units along each axis.
-pub data Scene { seed: Int, patch_radius: Radius, rounds: FewRounds, x: i32, y: i32 }
+pub data Scene {
+  seed: Int,
+  patch_radius: Radius,
+  rounds: FewRounds,
+  pixels: Pixels? = none,
+  x: i32,
+  y: i32,
+}
 
 pub fn Scene.grid(self) -> Grid {
-  Grid(@seed, Options { patch_radius: @patch_radius, rounds: @rounds })
+  Grid(@seed, Options {
+    patch_radius: @patch_radius,
+    rounds: @rounds,
+    pixels_per_unit: @pixels?.per_unit,
+  })
 }
 
 pub fn Scene.middle(self) -> Point { vec2(F64(@x), F64(@y)) * 0.65 }

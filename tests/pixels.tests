@@ -1,7 +1,7 @@
 // Grids whose corners are on whole pixels.
-import quadgrid { CellId, Grid, Options, PixelsPerUnit, Point, Rounds }
+import quadgrid { Cell, CellId, CornerId, Grid, Options, PixelsPerUnit, Point, Rounds, Site }
 import vectors { vec2 }
-import ./helpers { h, ids_of }
+import ./helpers { Pixels, Scene, block_around, h, ids_of }
 
 const west_of_h = CellId { q: 0, r: 0, direction: :north_west }
 const east_of_h = CellId { q: 1, r: 0, direction: :north_west }
@@ -100,4 +100,83 @@ test "pixels per unit are a power of two from 2 to 1,024" {
   expect PixelsPerUnit.of(each(0, 1, 24, 2048, -16, Int.min_value())) is none
   expect List.filled_by(5000, n => n).filter(n => PixelsPerUnit.of(n) is not none)
     == List.filled_by(10, at => 2 << at)
+}
+
+test "pixels change no id, neighbor, row or patch" (scene: Scene, pixels: Pixels) {
+  var grid = Scene { ..scene, pixels }.grid(), plain = Scene { ..scene, pixels: none }.grid()
+  middle = plain.cell_at(scene.middle()).id
+  patch = plain.patch_of(middle)
+  expect grid.patch(patch).map(cell => (cell.id, cell.corners))
+    == plain.patch(patch).map(cell => (cell.id, cell.corners))
+  expect grid.patch_of(middle) == patch and grid.neighbors(middle) == plain.neighbors(middle)
+  for index in 0..4 {
+    expect grid.row(middle.side(index), 30) == plain.row(middle.side(index), 30)
+  }
+}
+
+fn places_in(cells: [Cell]) -> Map<CornerId, Point> {
+  Map.of_pairs(
+    cells.flat_map(cell => [0, 1, 2, 3].map(at => (cell.corners[at], cell.quad.corners[at])))
+  )
+}
+
+// All of this is exact in floats, anywhere in range.
+fn rounded(point: Point, pixels_per_unit: PixelsPerUnit) -> Point {
+  (point * F64(pixels_per_unit) + 0.5).map(F64.floor) / F64(pixels_per_unit)
+}
+
+fn is_convex(points: [Point]) -> Bool {
+  [0, 1, 2, 3].all(
+    at => (points[(at + 1) % 4] - points[at]).cross(points[(at + 2) % 4] - points[at]) > 0.0
+  )
+}
+
+// The plain way: round the corners of a finite mesh, a site at a time, and put back each one that
+// spoils a cell. It's only right far from the mesh's rim.
+fn rounded_in_turn(cells: [Cell], pixels_per_unit: PixelsPerUnit) -> Map<CornerId, Point> {
+  before = places_in(cells)
+  var places = copy before
+  for site in Site.all {
+    for corner, point in before {
+      if corner.site == site { places[corner] = rounded(point, pixels_per_unit) }
+    }
+
+    for cell in cells {
+      mover = cell.corners.first_where(corner => corner.site == site) else continue
+      if not is_convex(cell.corners.map(corner => places[corner])) { places[mover] = before[mover] }
+    }
+  }
+
+  places
+}
+
+test "corners are where a plain rounding of the finished grid puts them" (
+  scene: Scene,
+  pixels: Pixels,
+) {
+  var grid = Scene { ..scene, pixels }.grid(), plain = Scene { ..scene, pixels: none }.grid()
+  middle = plain.cell_at(scene.middle()).id
+  expected = rounded_in_turn(block_around(edit plain, middle, 5), pixels.per_unit)
+  for cell in block_around(edit grid, middle, 1) {
+    expect is_convex(cell.quad.corners)
+    expect cell.quad.corners == cell.corners.map(corner => expected[corner])
+  }
+}
+
+test "a corner stays off its pixel only at 2 per unit, and only where rounding would spoil a cell" {
+  (rounds, pixels_per_unit) = (each(0, 1, 6), 2 << each(0..10))
+  var grid = grid_with(pixels_per_unit, rounds), plain = grid_with(none, rounds), refused = 0
+  (ours, theirs) = (block_around(edit grid, h, 6), block_around(edit plain, h, 6))
+  expect ours.all(cell => is_convex(cell.quad.corners))
+  before = places_in(theirs)
+  for corner, point in places_in(ours) {
+    if point == rounded(before[corner], pixels_per_unit) { continue }
+    refused += 1
+    expect point == before[corner]
+    expect plain.cells_around(corner).any(id => {
+      not is_convex(plain.cell(id).quad.corners.map(each => rounded(each, pixels_per_unit)))
+    })
+  }
+
+  expect (refused > 0) == (pixels_per_unit == 2)
 }

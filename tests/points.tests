@@ -1,6 +1,7 @@
 // Every point is in exactly one cell. This uses only the public calls, and a geometry of its own.
 import quadgrid { Cell, CellId, Grid, Options, Point }
 import vectors { vec2 }
+import ./helpers { Pixels }
 
 type Radius = Int where 1 <= it <= 12
 type FewRounds = Int where 0 <= it <= 8
@@ -78,6 +79,17 @@ test "one cell has each point, and cell_at finds it" (
 
 test "the same holds with the default options" (seed: Int, place: Place) {
   var grid = Grid(seed)
+  expect_one_owner_near(edit grid, place.point())
+}
+
+test "the same holds with corners on pixels" (
+  seed: Int,
+  patch_radius: Radius,
+  rounds: FewRounds,
+  pixels: Pixels,
+  place: Place,
+) {
+  var grid = Grid(seed, Options { patch_radius, rounds, pixels_per_unit: pixels.per_unit })
   expect_one_owner_near(edit grid, place.point())
 }
 
