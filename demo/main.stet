@@ -9,10 +9,16 @@ import vectors { vec2 }
 // A rectangle of artwork, in the unit square. Side 0 of a tile is at y = 0.
 data Block { color: Str, x: (F64, F64), y: (F64, F64) }
 
+// A block that has been bent to fit a cell.
+data Shape { color: Text, quad: Quad }
+
 const road = [Block { color: "#efe0b9", x: (0.22, 0.78), y: (0.0, 1.0) }]
 
+// This runs from a house to the road that it faces.
+const path = Block { color: "#efe0b9", x: (0.42, 0.58), y: (-0.25, 0.3) }
+
 const house = [
-  Block { color: "#efe0b9", x: (0.42, 0.58), y: (-0.25, 0.3) },
+  path,
   Block { color: "#cf6a4c", x: (0.14, 0.86), y: (0.2, 0.5) },
   Block { color: "#a34a35", x: (0.14, 0.86), y: (0.5, 0.8) },
 ]
@@ -48,12 +54,33 @@ fn coordinates(points: [Point]) -> Text {
 }
 
 // Lines that are parallel to the artwork's sides stay straight, so a block's corners are enough.
-fn draw(edit shapes: List<Html>, artwork: [Block], quad: Quad) {
-  for Block { color, x, y } in artwork {
-    corners = [vec2(x.0, y.0), vec2(x.1, y.0), vec2(x.1, y.1), vec2(x.0, y.1)]
-    points = coordinates(corners.map(corner => quad.bend(corner)))
-    shapes.push("<polygon fill='{color}' points='{points}'/>\n")
+fn bent(block: Block, quad: Quad) -> Quad {
+  Block { x, y, .. } = block
+  (a, b) = (quad.bend(vec2(x.0, y.0)), quad.bend(vec2(x.1, y.0)))
+  (c, d) = (quad.bend(vec2(x.1, y.1)), quad.bend(vec2(x.0, y.1)))
+  Quad { corners: [a, b, c, d] }
+}
+
+fn draw(edit shapes: List<Shape>, artwork: [Block], quad: Quad) {
+  for block in artwork {
+    shapes.push(Shape { color: block.color, quad: bent(block, quad) })
   }
+}
+
+fn polygon(shape: Shape) -> Html {
+  "<polygon fill='{shape.color}' points='{coordinates(shape.quad.corners)}'/>\n"
+}
+
+// Two convex shapes are apart if one of them is all beyond a side of the other.
+fn is_clear_of(walls: [Shape], quad: Quad) -> Bool {
+  walls.all(shape => is_beyond_a_side(shape.quad, quad) or is_beyond_a_side(quad, shape.quad))
+}
+
+fn is_beyond_a_side(quad: Quad, other: Quad) -> Bool {
+  [0, 1, 2, 3].any(side => {
+    [from, to, _, _] = other.turned(side).corners
+    quad.corners.all(corner => (to - from).cross(corner - from) < 0.0)
+  })
 }
 
 // Both ends of each piece of road, along a few rows that cross the given cells.
@@ -78,20 +105,34 @@ fn is_remote(grid: Grid, roads: Set<Side>, cell: CellId) -> Bool {
   not grid.neighbors(cell).any(neighbor => has_road(roads, neighbor))
 }
 
-fn draw_tile(edit shapes: List<Html>, grid: Grid, roads: Set<Side>, cell: Cell, edit rng: Rng) {
+fn draw_tile(
+  edit shapes: List<Shape>,
+  edit grid: Grid,
+  roads: Set<Side>,
+  walls: [Shape],
+  cell: Cell,
+  edit rng: Rng,
+) {
   ring = grid.cells_around(cell.corners[0])
+  neighbors = grid.neighbors(cell.id)
+  fronts = [0, 1, 2, 3].filter(index => has_road(roads, neighbors[index]))
   if has_road(roads, cell.id) {
     for index in 0..2 {
       if roads.has(cell.id.side(index)) { draw(edit shapes, road, cell.quad.turned(index)) }
     }
-  } else if grid.neighbors(cell.id).find_where(neighbor => has_road(roads, neighbor))
-      is some(front) {
-    // Houses face the road, and thin out away from the middle.
-    if rng.float() * 12.0 + 4.0 > cell.quad.center().length() {
-      draw(edit shapes, house, cell.quad.turned(front))
-    }
+  } else if not fronts.is_empty() {
+    // Houses thin out away from the middle, and face a road with no wall or tower in the way.
+    if rng.float() * 12.0 + 4.0 <= cell.quad.center().length() { return }
+    lots = fronts.map(index => cell.quad.turned(index))
+    lot = lots.first_where(quad => is_clear_of(walls, bent(path, quad))) else return
+    draw(edit shapes, house, lot)
   } else if ring.all(other => is_remote(grid, roads, other)) {
-    if ring.size == 6 { draw(edit shapes, pond, cell.quad) }
+    // A pond takes up the whole ring, so it's left out if the wall touches any part of it.
+    if ring.size == 6
+        and ring.all(other => is_clear_of(walls, bent(pond[0], grid.cell(other).quad))) {
+      draw(edit shapes, pond, cell.quad)
+    }
+
     if ring.size == 4 { draw(edit shapes, field, cell.quad) }
   }
 }
@@ -102,8 +143,8 @@ fn find_town(edit grid: Grid) -> Piece {
   grid.pieces(cells).max_by(piece => piece.cells.size) else panic("the disc has cells")
 }
 
-fn draw_wall(edit grid: Grid, town: Piece, roads: Set<Side>) -> List<Html> {
-  var walls = List<Html>(), gates = List<Html>()
+fn draw_wall(edit grid: Grid, town: Piece, roads: Set<Side>) -> List<Shape> {
+  var walls = List<Shape>(), gates = List<Shape>()
   for side in town.outer.sides {
     quad = grid.cell(side.cell).quad.turned(side.index)
     if roads.has(side) { draw(edit gates, gate, quad) } else { draw(edit walls, wall, quad) }
@@ -117,20 +158,19 @@ fn village(seed: Int) -> Html {
   middle_cells = grid.patch(PatchId { q: 0, r: 0 })
   roads = lay_roads(grid, middle_cells, edit rng)
   town = find_town(edit grid)
+  walls = draw_wall(edit grid, town, roads)
   corner = vec2(picture_reach, picture_reach)
-  var ground = List<Html>(), tiles = List<Html>()
+  var ground = List<Shape>(), tiles = List<Shape>()
   for cell in grid.window(-corner, corner, 2000) {
-    green = green_of(grid.patch_of(cell.id))
-    ground.push("<polygon fill='{green}' points='{coordinates(cell.quad.corners)}'/>\n")
-    draw_tile(edit tiles, grid, roads, cell, edit rng)
+    ground.push(Shape { color: green_of(grid.patch_of(cell.id)), quad: cell.quad })
+    draw_tile(edit tiles, edit grid, roads, walls, cell, edit rng)
   }
 
-  tiles.append(draw_wall(edit grid, town, roads))
   view = "{-corner.x} {-corner.y} {2.0 * corner.x} {2.0 * corner.y}"
   """
     <svg xmlns="http://www.w3.org/2000/svg" width="950" height="950" viewBox="{view}">
-    <g stroke="#6f9654" stroke-width="0.04">{ground}</g>
-    {tiles}</svg>
+    <g stroke="#6f9654" stroke-width="0.04">{ground.map(polygon)}</g>
+    {(tiles + walls).map(polygon)}</svg>
     """
 }
 

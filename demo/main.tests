@@ -54,3 +54,32 @@ test "the wall goes all round the town, and is open just where a road passes" {
 
   expect gates > 0 and towers.size == 2 * gates
 }
+
+// Points along the middle of the wall, and along its two faces, with those of the towers.
+fn along_the_wall(picture: Str) -> List<Point> {
+  (shapes_in(picture, wall[0].color) + shapes_in(picture, gate[0].color)).flat_map(shape => {
+    List.filled_by(3 * 13, at => shape.bend(vec2(F64(at / 3) / 12.0, F64(at % 3) / 2.0)))
+  })
+}
+
+fn expect_wall_is_clear(seed: Int) {
+  picture = village(seed).text()
+  ponds = shapes_in(picture, pond[0].color)
+  paths = shapes_in(picture, path.color).filter(shape => shape.area() < 0.2)
+  expect paths.size == shapes_in(picture, house[1].color).size
+  for point in along_the_wall(picture) {
+    expect not covers(ponds, point)
+    expect not covers(paths, point)
+  }
+}
+
+test "the wall misses the ponds, and the paths from houses to their roads" {
+  expect_wall_is_clear(each(0..=20))
+}
+
+test "so do towers that lean far out" { expect_wall_is_clear(each(239, 537, 2320)) }
+
+test "with seed 12, there are still ponds and houses" {
+  picture = village(12).text()
+  expect picture.contains(pond[0].color) and picture.contains(house[1].color)
+}
