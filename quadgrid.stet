@@ -535,6 +535,29 @@ spec fn Grid.is_only_owner(self, id: CellId, spot: Spot) -> Bool {
   }
 }
 
+// Pixels put a corner on the one that's nearest to where it is without them, or else leave it
+// there.
+pub proof fn pixels_only_round_corners(seed: Int, options: Options, corner: CornerId) {
+  spec before = Grid(seed, Options { ..options, pixels_per_unit: none }).place_of(corner)
+  spec after = Grid(seed, options).place_of(corner)
+  claim if options.pixels_per_unit is some(pixels) {
+    after == before or geometry.is_nearest_pixel(after, before, pixels)
+  }
+
+  relaxation.corner_goes_to_its_pixel(Grid(seed, options).recipe(), corner)
+}
+
+// Pixels change no id, no neighbor and no cell's patch. A row is settled by its steps across sides.
+pub proof fn pixels_change_no_id(seed: Int, options: Options, side: Side) {
+  spec grid = Grid(seed, options)
+  spec plain = Grid(seed, Options { ..options, pixels_per_unit: none })
+  claim grid.has(side.cell) == plain.has(side.cell)
+  claim if grid.has(side.cell) { grid.corners_of(side.cell) == plain.corners_of(side.cell) }
+  claim if grid.has(side.cell) { grid.patch_of(side.cell) == plain.patch_of(side.cell) }
+  claim (grid.across(side) succeeds) == (plain.across(side) succeeds)
+  claim if grid.across(side) returns beyond { plain.across(side) == beyond }
+}
+
 // A step from any cell but the very last ones in range succeeds, and so does the step back.
 pub proof fn stepping_back_returns(grid: Grid, side: Side) {
   spec reach = max(side.cell.q.abs(), side.cell.r.abs())

@@ -136,6 +136,10 @@ pub fn nudge(corner: Spot, cells: [[Spot; 3]], aim: Aim) -> Spot? {
     every cell in cells { is_convex(moved, cell[0], cell[1], cell[2]) }
   }
 
+  claim if result is some(moved) and aim is :pixel(pixels_per_unit) {
+    is_nearest_pixel(moved, corner, pixels_per_unit)
+  }
+
   // That's the only reason to refuse.
   spec wanted = target(corner, cells, aim)
   claim if every cell in cells { is_convex(wanted, cell[0], cell[1], cell[2]) } { result == wanted }
@@ -153,11 +157,22 @@ fn target(corner: Spot, cells: [[Spot; 3]], aim: Aim) -> Spot {
 
 // Exactly halfway goes east, or north.
 fn nearest_pixel(spot: Spot, pixels_per_unit: PixelsPerUnit) -> Spot {
+  claim is_nearest_pixel(result, spot, pixels_per_unit)
+
   pixel = ticks_per_unit / pixels_per_unit
   Spot {
     x: (spot.x + pixel / 2).floor_div(pixel) * pixel,
     y: (spot.y + pixel / 2).floor_div(pixel) * pixel,
   }
+}
+
+// Whether a spot is on the whole pixel that's nearest to another, with ties to the east and north.
+pub spec fn is_nearest_pixel(spot: Spot, to: Spot, pixels_per_unit: PixelsPerUnit) -> Bool {
+  opaque
+  (spot.x * pixels_per_unit) % ticks_per_unit == 0
+    and (spot.y * pixels_per_unit) % ticks_per_unit == 0
+    and -ticks_per_unit < 2 * (spot.x - to.x) * pixels_per_unit <= ticks_per_unit
+    and -ticks_per_unit < 2 * (spot.y - to.y) * pixels_per_unit <= ticks_per_unit
 }
 
 fn stays_convex(a: Spot, others: [Spot; 3]) -> Bool {

@@ -3,9 +3,9 @@
 // In each round every corner is nudged once. So a corner's position depends only on a limited
 // number of corners around it, which are traced on demand. Patches play no part in that, which is
 // why they agree on their shared corners, and why their borders relax like everything else.
-part proofs/relaxation
+part proofs/pixels, proofs/relaxation
 
-import ./geometry { Spot, home, is_convex, nudge }
+import ./geometry { Spot, home, is_convex, is_nearest_pixel, nudge }
 import ./ids { CellId, CornerId, SideIndex }
 import ./mesh
 import ./pairing { Pairing }
