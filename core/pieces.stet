@@ -31,9 +31,7 @@ fn Grid.starts_of(edit self, sides: [Side]) -> List<Spot> {
   claim @is_like(old self)
 
   var spots = List<Spot>()
-  for done, side in sides {
-    invariant @is_like(old self) and spots.size == done
-
+  for side in sides {
     spots.push(@relaxation.place(mesh.corners(@pairing(), side.cell)[side.index]))
     @trim_midway(spots.size)
   }

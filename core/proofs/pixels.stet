@@ -30,6 +30,8 @@ proof fn fan_ignores_pixels(recipe: Recipe, corner: CornerId, round: Size, fan: 
 
   [b, c, d] = fan.last() else return
   fan_ignores_pixels(recipe, corner, round, fan[..fan.size - 1])
+
+  // Each of the three had its last nudge in an earlier turn.
   rounds_ignore_pixels(recipe, b, rounds_seen(corner, b, round))
   rounds_ignore_pixels(recipe, c, rounds_seen(corner, c, round))
   rounds_ignore_pixels(recipe, d, rounds_seen(corner, d, round))

@@ -24,6 +24,7 @@ pub proof fn cells_never_overlap(recipe: Recipe, one: CellId, other: CellId, spo
   require other.is_in_reach(), mesh.is_cell(recipe.pairing, other)
   claim if has_spot(recipe, one, spot) and has_spot(recipe, other, spot) { one == other }
 
+  // Both cells are as the last turn left them.
   after_whole_rounds(recipe, one, spot)
   after_whole_rounds(recipe, other, spot)
   if has_spot(recipe, one, spot) and has_spot(recipe, other, spot) {
