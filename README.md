@@ -69,8 +69,13 @@ Ids work as Map keys, and can be saved as JSON or bytes. Save the seed and optio
 | `patch_radius` | 4 | Triangles along a patch's side, from 1 to 2²⁹. A patch has about 13 × radius² cells. Another radius is another grid. |
 | `rounds` | 6 | How often each corner is nudged, from 0 to 200. It changes no id. |
 | `cache_limit` | 100,000 | How many finished corners the grid is sure to remember. Past that, it may forget them all. The default takes up to about 90 MB, and more with more rounds. It changes no answer. |
+| `pixels_per_unit` | off | Puts corners on whole pixels. It's `none`, or a power of two from 2 to 1,024. It changes no id. |
 
-An option that's outside its range is a mistake, and panics. Check a number from outside with `Rounds.of(n)` or `PatchRadius.of(n)`.
+An option that's outside its range is a mistake, and panics. Check a number from outside with `Rounds.of(n)`, `PatchRadius.of(n)` or `PixelsPerUnit.of(n)`. Each gives none for a number that isn't allowed, so test for that: as `pixels_per_unit`, none would turn pixels off.
+
+For pixel art, use `Grid(7, Options { pixels_per_unit: 16 })`, and don't round corners yourself. After its rounds, even if there are none, each corner gets one last nudge, to the nearest point that's whole pixels from the origin. Exactly halfway goes east, or north. Every call then goes by those corners, so a click picks the cell that's drawn there. Positions are still in units, and your points and cells' centers aren't rounded to pixels. It costs about as much as one more round.
+
+**At 2 pixels per unit, about one corner in 70 stays off its pixel.** Every cell has to stay convex, so that last nudge is refused, like any other, where it would leave a cell with a straight or a concave corner. That hasn't been seen at 4 or more, in five million cells.
 
 A cell takes roughly 10 µs to make, and a lookup on familiar ground 3 µs. The first lookup in a new place takes about 3 ms, which grows with the cube of `rounds`, to over a second at 50, and to two minutes and 3.6 GB at 200.
 
@@ -89,13 +94,17 @@ These hold for every seed and all options.
 
 **Cells and points.** These cover the calls that don't panic or run forever, and assume that no nudge nearby would panic. That none does is only tested.
 - `cell`, `patch` and `cell_at` give only the grid's own cells, each with the four corners that go with its id. `cell` refuses just the ids that the grid doesn't have.
-- Every cell is strictly convex, after any number of rounds, and a nudge is refused only to keep it so.
-- With the same seed and options, cells put a corner with the same id at the same point, bit for bit, whatever their grids made or forgot before. So neighbors meet, and patches agree. A cell's id gives that very cell in a new grid with the same seed, radius and rounds.
+- Every cell is strictly convex, after any number of rounds, with or without pixels, and a nudge is refused only to keep it so.
+- With the same seed and options, cells put a corner with the same id at the same point, bit for bit, whatever their grids made or forgot before. So neighbors meet, and patches agree. A cell's id gives that very cell in a new grid with the same seed, radius, rounds and pixels per unit.
 - A patch that's returned lists each cell for which `patch_of` names it, once, and no others.
 - No two cells overlap, and every point within two billion units of the origin is in a cell. A point on a side or a corner counts as a hair to the east, or on a level side, to the north.
 - `cell_at` gives the one cell that has the point, and refuses only a point that no cell has. That its search always gets there is only tested.
 
 Convexity and points are proved of the exact positions, which are whole multiples of 2⁻²⁰ of a unit. `cell_at` first rounds its point to one, and that's proved to move it by at most 10⁻⁵ along each axis.
+
+**Pixels.** The first of these has the same assumption.
+- With pixels on, a corner is on the whole pixel that's nearest to its place with them off, with halfway going east or north, or else it's still in that place. Which corners stay is only tested.
+- Pixels don't change which cells the grid has, their corners' ids, their patches, or any step across a side. Neighbors and rows are made of those steps.
 
 **Areas and borders.** These too cover the calls that don't panic or run forever, with the same assumption.
 - `window`, `disc` and `plot` give only the grid's own cells, each once, with its true corners, and no more than `max_cells` of them.
@@ -114,8 +123,10 @@ Convexity and points are proved of the exact positions, which are whole multiple
 - A piece's cells all join up. Its outer loop goes counterclockwise, its holes go clockwise, and no loop passes a corner twice. The order of the ids and earlier calls change nothing.
 - A solid area costs about what a patch does, and a huge one is refused within a second. test/large_areas.stet times those.
 - The pairs are those of a plain shuffle, and the positions those of a plain sweep over a large mesh.
+- With pixels, corners are where a plain rounding puts them, taken in turns. One stays off its pixel only at 2 per unit, and only where rounding all of a cell's corners would spoil it.
 - A grid remembers what `cache_limit` says, and its memory stays bounded.
 - Nudging makes cells squarer, on the borders too, and leaves them about one unit in area. The proofs would allow a sliver, as long as it's convex.
 - Artwork fills the inside of its cell, and `unbend` undoes `bend`. The farthest cells are within the four billion units that the proofs about artwork cover.
-- This version gives the grids that the first one gave, for 26 choices of seed, options and place, and saved ids read back.
+- With pixels off, this version gives the grids that the first one gave, for 26 choices of seed, options and place, and saved ids read back.
+- The demo's wall and towers miss its ponds, and the paths from its houses to their roads.
 - A lookup with 200 rounds finishes. That takes two minutes, so it's in slow/most_rounds.stet, which is run by hand.
