@@ -75,7 +75,7 @@ An option that's outside its range is a mistake, and panics. Check a number from
 
 For pixel art, use `Grid(7, Options { pixels_per_unit: 16 })`, and don't round corners yourself. After its rounds, even if there are none, each corner gets one last nudge, to the nearest point that's whole pixels from the origin. Exactly halfway goes east, or north. Every call then goes by those corners, so a click picks the cell that's drawn there. Positions are still in units, and your points and cells' centers aren't rounded to pixels. It costs about as much as one more round.
 
-**At 2 pixels per unit, about one corner in 70 stays off its pixel.** Every cell has to stay convex, so that last nudge is refused, like any other, where it would leave a cell with a straight or a concave corner. That hasn't been seen at 4 or more, in five million cells.
+**At 2 pixels per unit, about one corner in 70 stays off its pixel.** Every cell has to stay convex, so that last nudge is refused, like any other, where it would leave a cell with a straight or a concave corner. At 4, that happens to about one corner in three million. It hasn't been seen at 8 or more.
 
 A cell takes roughly 10 µs to make, and a lookup on familiar ground 3 µs. The first lookup in a new place takes about 3 ms, which grows with the cube of `rounds`, to over a second at 50, and to two minutes and 3.6 GB at 200.
 
@@ -86,13 +86,15 @@ A solid map has about one corner for each cell, and a lookup far from any other 
 ## What's proved
 These hold for every seed and all options.
 
+The rules about cells, points, pixels, areas and borders assume that the call ends, and that neither it nor a nudge nearby panics. That part is only tested.
+
 **Ids.** These calls are proved to end, and not to panic, short of running out of memory or stack.
 - A step across a side reaches another cell, which has the same two corners there, and the step back returns to the same side of the same cell. From a cell of the grid, only a step at the very rim of the range can be refused. `neighbors` gives the cells of those four steps.
 - A row leaves each cell opposite the side it came in by, and never repeats an exit. It's a loop exactly when its last exit leads back to its start, and otherwise has as many cells as you asked for. It's refused only if the grid doesn't have its first cell, or a cell that it would list is out of range.
 - `cells_around` lists each cell that has the corner once, counterclockwise, and no others. It refuses only a corner that no cell has, or one at the rim of the range or beyond.
 - `patch_of` gives every cell one patch, whose hexagon has the triangle that the cell is named for.
 
-**Cells and points.** These cover the calls that don't panic or run forever, and assume that no nudge nearby would panic. That none does is only tested.
+**Cells and points.**
 - `cell`, `patch` and `cell_at` give only the grid's own cells, each with the four corners that go with its id. `cell` refuses just the ids that the grid doesn't have.
 - Every cell is strictly convex, after any number of rounds, with or without pixels, and a nudge is refused only to keep it so.
 - With the same seed and options, cells put a corner with the same id at the same point, bit for bit, whatever their grids made or forgot before. So neighbors meet, and patches agree. A cell's id gives that very cell in a new grid with the same seed, radius, rounds and pixels per unit.
@@ -102,13 +104,13 @@ These hold for every seed and all options.
 
 Convexity and points are proved of the exact positions, which are whole multiples of 2⁻²⁰ of a unit. `cell_at` first rounds its point to one, and that's proved to move it by at most 10⁻⁵ along each axis.
 
-**Pixels.** The first of these has the same assumption.
-- With pixels on, a corner is on the whole pixel that's nearest to its place with them off, with halfway going east or north, or else it's still in that place. Which corners stay is only tested.
+**Pixels.**
+- Turning pixels on either moves a corner to its nearest whole pixel, or leaves it where it was. Exactly halfway goes east, or north. It isn't proved that corners do reach their pixels, and at 2 or 4 per unit some don't.
 - Pixels don't change which cells the grid has, their corners' ids, their patches, or any step across a side. Neighbors and rows are made of those steps.
 
-**Areas and borders.** These too cover the calls that don't panic or run forever, with the same assumption.
+**Areas and borders.**
 - `window`, `disc` and `plot` give only the grid's own cells, each once, with its true corners, and no more than `max_cells` of them.
-- If a window is given, `cell_at` finds a cell under each point of it, and that cell is among the window's. The point and the window's corners are compared after rounding.
+- Unless a window is refused, `cell_at` finds a cell under each point of it, and the window lists that cell. The point and the window's corners are compared after rounding.
 - A plot counts a point as inside just if a ray from it crosses the outline an odd number of times. When a plot is cut between two of its points, each point that's inside it is inside exactly one part. That `plot` lists just the cells with such centers is only tested.
 - `pieces` refuses just the lists with an id that the grid doesn't have, and puts each chosen cell in exactly one piece.
 - Every side between a chosen cell and an unchosen one is in exactly one loop, once, and that's a loop of its cell's piece. No other side is in any. Each side of a loop ends where the next starts, the last ends where the first starts, and the loop's points are those corners' positions.
@@ -123,7 +125,7 @@ Convexity and points are proved of the exact positions, which are whole multiple
 - A piece's cells all join up. Its outer loop goes counterclockwise, its holes go clockwise, and no loop passes a corner twice. The order of the ids and earlier calls change nothing.
 - A solid area costs about what a patch does, and a huge one is refused within a second. test/large_areas.stet times those.
 - The pairs are those of a plain shuffle, and the positions those of a plain sweep over a large mesh.
-- With pixels, corners are where a plain rounding puts them, taken in turns. One stays off its pixel only at 2 per unit, and only where rounding all of a cell's corners would spoil it.
+- With pixels, corners are where a plain rounding puts them, taken in turns. One stays off its pixel only where rounding all of a cell's corners would spoil that cell.
 - A grid remembers what `cache_limit` says, and its memory stays bounded.
 - Nudging makes cells squarer, on the borders too, and leaves them about one unit in area. The proofs would allow a sliver, as long as it's convex.
 - Artwork fills the inside of its cell, and `unbend` undoes `bend`. The farthest cells are within the four billion units that the proofs about artwork cover.
