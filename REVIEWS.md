@@ -46,3 +46,47 @@ Each was seen from a separate program that imports the package. Options are the 
   least and greatest `max_cells`.
 - The demo with 4,000 seeds, and the two extreme ones. No wall or tower touches a pond. Six towers
   graze a path, by about the 0.001 of a unit that the SVG rounds to.
+
+## 2027-01-08, of bcdc0b6
+A second look at the same code, where the review above didn't look. Its bugs and gaps still stand.
+
+### Bugs
+This was seen from a separate program that imports the package.
+
+1. **`pieces` takes minutes on a wide map, and seconds on the same map upright.**
+   - Input: `Grid(7, Options { rounds: 20 })`, and the window from (0, 0) to (3000, 100), which has
+     305,980 cells. Scatter woods over a fifth of them, by going through them in order with
+     `rng = random.new(1)` and keeping each if `rng.below(100) < 20`. Give those 61,292 ids to `pieces`.
+   - Right: about 15 s. Making every cell of the map from nothing takes that long, and so does `pieces`
+     for the window from (0, 0) to (100, 3000), with 61,283 ids.
+   - Got: 148 s, in the one call. With a `cache_limit` of 100 million it takes 0.6 s, but nothing in
+     README.md says that `pieces` may cost more than its cells did.
+   - The default options show it on larger maps. At 10,000 by 60 it takes 52 s, and 9 s upright. At
+     10,000 by 200 it takes 169 s, and 25 s upright.
+
+### Known gaps, for the owner to decide
+- `unbend` can put a point of a cell just outside the unit square, by up to 5e-16. With seed 7 and 16
+  pixels per unit, that's about one pixel's middle in 1,700. For (20.21875, 0.03125), in the cell that
+  `cell_at` gives, x is -4.9e-18. Someone who floors that to pick a pixel of the artwork gets -1, and
+  README.md doesn't say to clamp.
+- With many rounds, the default `cache_limit` makes a map slow to get to know, even one that it can then
+  keep. At 50 rounds, 10,000 random lookups in a square of 290 units took 269 s, and 12 s with a limit of
+  100 million. README.md's advice helps: about as many cells took 28 s as patches, and 17 s as a window.
+
+### Tried, and found right
+- README.md's example, in a new project after `stet add`.
+- Saving a seed, options and every kind of id as JSON and bytes, with ids as Map keys and in a Set.
+  Damaged JSON for a side, and saved options that are out of range, are refused. So are made-up ids as
+  large as an Int, by `cell`, `patch` and `pieces`.
+- Windows, discs, plots and outer loops give the same checksums of their points from `stet build`,
+  `stet run` and `stet run --js`, in tasks, with up to 20 rounds, with and without pixels, and far away.
+- 90,000 cells for each of 1, 2, 6, 30 and 100 rounds and patch radii 1, 2, 4 and 1,000, at 8 pixels per
+  unit. Every area was between 0.5 and 1.9, and no corner was off its pixel.
+- 480 plots up to 240 units across, against an exact model, with 0 or 1 rounds so that they're sized up
+  first. They included ones that cross or retrace themselves. Each of over 1,000 cells was given with
+  just enough `max_cells`, and refused with one fewer.
+- 44,000 pieces with 200,000 holes, from shuffled and repeated ids. Their order, their loops' directions
+  and the areas inside them were right, and no loop passed a corner twice.
+- The cache keeps 3,900 scattered places or a map of 84,000 cells familiar, and a view that scrolls for
+  20,000 frames never stalls for more than 41 ms.
+- The demo refuses an argument that isn't a whole number, or doesn't fit in one.
