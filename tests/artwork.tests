@@ -1,6 +1,7 @@
 // Where the points that a lookup gives a cell are in its artwork.
-import quadgrid { CellId, Grid, Options, Point }
+import quadgrid { CellId, Grid, Options, Point, Quad }
 import vectors { vec2 }
+import ./helpers { Scene, tick }
 
 fn is_in_square(art: Point) -> Bool { 0.0 <= art.x <= 1.0 and 0.0 <= art.y <= 1.0 }
 
@@ -24,4 +25,74 @@ test "a point that's just in the next cell is outside the artwork" {
   expect grid.cell_at(point).id == CellId { q: 9, r: 0, direction: :north_east }
   expect grid.cell(CellId { q: 9, r: 0, direction: :east }).quad.unbend(point) is some(art)
     and art.x < 0.0
+}
+
+// Points at the corners and along the sides, and up to a tick from those, in quarters of one.
+fn around_outline(quad: Quad, along: u8) -> List<Point> {
+  [0, 1, 2, 3].flat_map(side => {
+    [0.0, 0.5, F64(along) / 255.0].flat_map(share => {
+      point = quad.turned(side).bend(vec2(share, 0.0))
+      List.filled_by(9 * 9, at => point + vec2(F64(at % 9 - 4), F64(at / 9 - 4)) * (tick / 4.0))
+    })
+  })
+}
+
+// Bending the answer back shows that it's the right point of the square, and not just any.
+fn expect_in_artwork(quad: Quad, point: Point) {
+  for turns in 0..4 {
+    tile = quad.turned(turns)
+    art = tile.unbend(point) else panic("it's in the cell")
+    expect is_in_square(art)
+    expect (tile.bend(art) - point).length() < 2.0 * tick
+  }
+}
+
+test "any point that a lookup puts in a cell unbends into its unit square, however it's turned" (
+  scene: Scene,
+  along: u8,
+) {
+  var grid = scene.grid()
+  for point in around_outline(grid.cell_at(scene.middle()).quad, along) {
+    expect_in_artwork(grid.cell_at(point).quad, point)
+  }
+}
+
+// No seed is known to give these, but a cell only has to be convex.
+test "that holds at a corner that's all but straight, and at a very sharp one" (along: u8) {
+  (a, b, c) = (vec2(0.0, 0.0), vec2(1.0, 0.25), vec2(0.25, 1.0))
+  for last in [c / 2.0 - vec2(tick, 0.0), vec2(-1000.0 * tick, 1000.0 * tick), vec2(-40.0, -9.0)] {
+    quad = Quad { corners: [a, b, c, last] }
+    for point in around_outline(quad, along) {
+      rounded = (point / tick).map(F64.round) * tick
+      if heights_over_sides(quad, rounded).all(height => height >= 0.0) {
+        expect_in_artwork(quad, point)
+      }
+    }
+  }
+}
+
+// How far a point is on the inner side of each side's line.
+fn heights_over_sides(quad: Quad, point: Point) -> List<F64> {
+  [0, 1, 2, 3].map(side => {
+    [from, to, _, _] = quad.turned(side).corners
+    (to - from).cross(point - from) / (to - from).length()
+  })
+}
+
+test "a point over 0.00001 units outside a cell is outside its artwork" (scene: Scene, along: u8) {
+  var grid = scene.grid()
+  quad = grid.cell_at(scene.middle()).quad
+  for turns in 0..4 {
+    tile = quad.turned(turns)
+    outward = (tile.corners[0] - tile.corners[1]).perpendicular().normalize_or_zero()
+    for share in [-0.00002, 0.0, F64(along) / 255.0, 1.0, 1.00002] {
+      for gap in [0.0, 0.0000101, 0.000012, 0.001, 1.0] {
+        point = tile.bend(vec2(share, 0.0)) + outward * gap
+        if heights_over_sides(quad, point).all(height => height >= -0.00001) { continue }
+        for art in [0, 1, 2, 3].filter_map(more => quad.turned(more).unbend(point)) {
+          expect not is_in_square(art)
+        }
+      }
+    }
+  }
 }

@@ -129,7 +129,7 @@ test "artwork reaches every point of a cell" (seed: Int, x: i16, y: i16) {
     point = vec2(F64(x), F64(y)) / 1024.0 + vec2(F64(at % 8), F64(at / 8)) * 0.375
     quad = grid.cell_at(point).quad
     art = quad.unbend(point) else panic("some point of the artwork lands there")
-    expect (art - 0.5).max_abs_component() <= 0.5 + 1e-12
+    expect 0.0 <= art.x <= 1.0 and 0.0 <= art.y <= 1.0
     expect (quad.bend(art) - point).length() < 1e-12
   }
 }
