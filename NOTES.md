@@ -20,6 +20,7 @@
 10. Every side between a chosen cell and an unchosen one is in exactly one loop, once. No other side is, and every loop closes.
 11. Pixels per unit change no id, neighbor or row, and no cell's patch. With them off, every answer is as it was before that option.
 12. A lookup gives the cell whose corners, as the grid gives them, surround the point.
+13. A point that a lookup puts in a cell unbends into that cell's unit square.
 
 ## Other rules
 - Triangles are paired only within a patch, and until no two single ones touch there.
@@ -34,7 +35,7 @@
 - A patch, a row or a list of neighbors that reaches out of range is refused whole. So is a point that isn't finite.
 - A row may end on the last cell in range, though the next step would leave it.
 - A patch id doesn't know its grid, so its `neighbors()` may be out of range. They're refused only if one wouldn't fit in an Int.
-- For a point outside its shape, `unbend` gives a point outside the unit square, or none.
+- For a point that's outside its shape by at most 2⁻²⁰ of a unit, `unbend` gives the nearest point of the edge. That goes for any `Quad`, whatever its size.
 - A window gets a cell for any point of it, even one that lies between two rounded points.
 - An area reaches out of range if it would list a cell that's out of range, or if a lookup would refuse one of its outermost points. Those are a window's corners, a plot's points, and where a disc comes nearest to each side of the range.
 - A huge area that only grazes the rim may be refused as too large, and not as out of range.

@@ -54,6 +54,8 @@ A cell is about one unit across, so scale points to suit your world. A `Cell` ha
 | `quad.bend(art)`, `quad.unbend(point)` | Where a point of artwork in the unit square lands, and the reverse. Slanted lines curve, so bend several points along one. |
 | `quad.turned(n)`, `quad.center()`, `quad.area()` | The shape with its artwork standing on side n, its middle and its size |
 
+A point that `cell_at` puts in a cell unbends into that cell's unit square, ends included, however the tile is turned. **Exactly 1 can come back,** so for artwork that's 16 pixels wide, cap `floor(16 × x)` at 15. A point that's over 0.00001 units outside the shape gives a point outside the unit square, or none.
+
 A grid's calls fail with a `Problem` for an id that the grid doesn't have, or a place outside its range, which is about two billion units each way.
 
 Windows, discs and plots are *areas*. Their points and radii, and cells' centers, are first rounded to about a millionth of a unit, and after that the answers are exact. A point on a cell's side, or a center on a plot's outline, counts as a hair to the east, or on a level line, to the north. An area is refused whole: as `:out_of_range` if it reaches out of range or has a number that isn't finite, and otherwise as `:too_large` if it has more than `max_cells`. A huge one is refused at once, and any other as soon as one cell too many is found. An area that's too large, and clips the range's ragged rim only well away from its corners, may be refused as `:too_large`.
@@ -128,7 +130,7 @@ Convexity and points are proved of the exact positions, which are whole multiple
 - With pixels, corners are where a plain rounding puts them, taken in turns. One stays off its pixel only where rounding all of a cell's corners would spoil that cell.
 - A grid remembers what `cache_limit` says, and its memory stays bounded.
 - Nudging makes cells squarer, on the borders too, and leaves them about one unit in area. The proofs would allow a sliver, as long as it's convex.
-- Artwork fills the inside of its cell, and `unbend` undoes `bend`. The farthest cells are within the four billion units that the proofs about artwork cover.
+- Artwork fills the inside of its cell, and `unbend` undoes `bend`. A point that a lookup puts in a cell unbends into its unit square, and one that's over 0.00001 units outside doesn't. The farthest cells are within the four billion units that the proofs about artwork cover.
 - With pixels off, this version gives the grids that the first one gave, for 26 choices of seed, options and place, and saved ids read back.
 - The demo's wall and towers miss its ponds, and the paths from its houses to their roads.
 - A lookup with 200 rounds finishes. That takes two minutes, so it's in slow/most_rounds.stet, which is run by hand.

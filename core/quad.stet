@@ -1,5 +1,6 @@
 // The shape of a cell, and the mapping that bends square artwork to fit it.
 import vectors { Vec2, vec2 }
+import ./geometry { ticks_per_unit }
 
 pub type Point = Vec2<F64>
 
@@ -26,7 +27,37 @@ fn between(a: Point, b: Point, share: F64) -> Point { a * (1.0 - share) + b * sh
 // The point of the artwork that lands on a given point, which undoes `bend`. Outside the shape,
 // that's outside the unit square. It may be none there, where the bending folds over, or too far
 // away for an F64 to work it out.
+//
+// A point within about a millionth of a unit of the shape counts as on its edge, since a lookup may
+// round it into the cell. So either number may be exactly 0 or 1.
 pub fn Quad.unbend(self, point: Point) -> Point? {
+  art = @solve_for(point)
+  if art is some(inner) and 0.0 <= inner.x <= 1.0 and 0.0 <= inner.y <= 1.0 { return art }
+  @edge_near(point) else art
+}
+
+// The point of the artwork's edge that lands nearest to a point, if that's within a tick. Rounding
+// moves a point by less. Clamping wouldn't do, since the bending may fold over even that close.
+fn Quad.edge_near(self, point: Point) -> Point? {
+  var nearest: Point? = none, least_gap = 1.0 / F64(ticks_per_unit)
+  for side in 0..4 {
+    next = (side + 1) % 4
+    (offset, along) = (point - @corners[side], @corners[next] - @corners[side])
+    share = (offset.dot(along) / along.length_squared()).clamp(0.0, 1.0)
+    gap = (offset - along * share).length()
+    if gap <= least_gap {
+      nearest = unit_square[side] + (unit_square[next] - unit_square[side]) * share
+      least_gap = gap
+    }
+  }
+
+  nearest
+}
+
+const unit_square = [vec2(0.0, 0.0), vec2(1.0, 0.0), vec2(1.0, 1.0), vec2(0.0, 1.0)]
+
+// Undoes `bend` as nearly as floats can, which may be on the wrong side of the artwork's edge.
+fn Quad.solve_for(self, point: Point) -> Point? {
   [a, b, c, d] = @corners
   (offset, along, up, twist) = (point - a, b - a, d - a, (c - d) - (b - a))
 
