@@ -141,6 +141,15 @@ test "a long thin area, its border and scattered pieces all forget as they go" {
   }
 }
 
+test "so does one long piece that's full of holes" {
+  var keeps = Grid(7, Options { rounds: 1, cache_limit: 1 << 56 })
+  var forgets = Grid(7, Options { rounds: 1, cache_limit: 0 })
+  map = keeps.window(vec2(0.0, 0.0), each(vec2(600.0, 8.0), vec2(8.0, 600.0)), 10_000)
+  cells = map.map(cell => cell.id).filter(id => id.direction != :east)
+  expect forgets.pieces(cells) == keeps.pieces(cells)
+  expect forgets.known_after(0).size < keeps.known_after(0).size / 2
+}
+
 test "by default, cells are gently irregular and about one unit in area" {
   seed = each(0..5)
   var grid = Grid(seed), stiff = Grid(seed, Options { rounds: 0 })

@@ -1,5 +1,5 @@
 // Times long shapes that lie different ways, since none should cost much more than another.
-import quadgrid { Cell, CellId, Grid, Options }
+import quadgrid { Cell, CellId, Grid, Options, Point }
 import vectors { vec2 }
 
 data Mistake { what: Text }
@@ -59,4 +59,59 @@ fn check_wide_map() {
   )
 }
 
-fn main() { check_wide_map() }
+// A way to lay out a shape that's drawn along the x axis: turned, or bent through a right angle.
+type Way = turned(F64) | bent
+
+// At 60 and 120 degrees, a shape runs along the lattice.
+const ways: List<Way> = [
+  :turned(0.0),
+  :turned(25.0),
+  :turned(60.0),
+  :turned(90.0),
+  :turned(120.0),
+  :bent,
+]
+
+fn Way.lay(self, point: Point, length: F64) -> Point {
+  match self {
+    :turned(degrees) => point.rotate(vec2(degrees.to_radians().cos(), degrees.to_radians().sin()))
+    :bent => if point.x <= length / 2.0 {
+      point
+    } else {
+      vec2(length / 2.0 - point.y, point.x - length / 2.0 + 30.0)
+    }
+  }
+}
+
+// The cells of a strip that's 500 units long, and lies between two heights before it's laid out.
+fn strip(edit grid: Grid, way: Way, low: F64, high: F64) -> List<Cell> {
+  bank = List.filled_by(11, at => 50.0 * F64(at))
+  outline = bank.map(x => vec2(x, low)) + bank.reversed().map(x => vec2(x, high))
+  grid.plot(outline.map(point => way.lay(point, 500.0)), 40_000)
+}
+
+// Whatever is chosen, a small cache should cost little more than one that never forgets.
+fn check_any_borders(way: Way) {
+  var grid = Grid(7), stripes = List<Cell>()
+  map = strip(edit grid, way, 0.0, 30.0)
+  for at in 0..8 {
+    stripes.append(strip(edit grid, way, F64(4 * at), F64(4 * at + 2)))
+  }
+
+  for (name, ids) in [
+    ("scattered cells", every_fifth(map)),
+    ("long stripes", stripes.map(cell => cell.id)),
+    ("a piece full of holes", map.map(cell => cell.id).filter(id => id.direction != :east)),
+  ] {
+    check_alike(
+      "with a small cache and a huge one, {name}, {way},",
+      () => find_pieces(ids, 5000),
+      () => find_pieces(ids, 1 << 56),
+    )
+  }
+}
+
+fn main() {
+  for way in ways { check_any_borders(way) }
+  check_wide_map()
+}
