@@ -81,7 +81,7 @@ For pixel art, use `Grid(7, Options { pixels_per_unit: 16 })`, and don't round c
 
 A cell takes roughly 10 µs to make, and a lookup on familiar ground 3 µs. The first lookup in a new place takes about 3 ms, which grows with the cube of `rounds`, to over a second at 50, and to two minutes and 3.6 GB at 200.
 
-A solid area costs about as much for each cell as a patch does. A thin one costs about 0.3 ms for each unit of its length on new ground, whichever way it slants.
+A solid area costs about as much for each cell as a patch does. A thin one costs about 0.3 ms for each unit of its length on new ground, whichever way it slants. `pieces` costs at most about what making its cells on new ground does, whichever way they lie, and needs no higher `cache_limit` for a large map.
 
 A solid map has about one corner for each cell, and a lookup far from any other finishes about 25. So the default `cache_limit` keeps a map of about 90,000 cells familiar, or about 4,000 scattered places. If you jump around more than that, raise it. To get to know a map quickly, ask for its patches first.
 
@@ -126,6 +126,7 @@ Convexity and points are proved of the exact positions, which are whole multiple
 - An area has exactly the cells that a plain search finds, in a patch's order, and is refused only for the reasons above. The proofs would allow a window with extra cells, a disc or a plot with the wrong ones, or a refusal of any area.
 - A piece's cells all join up. Its outer loop goes counterclockwise, its holes go clockwise, and no loop passes a corner twice. The order of the ids and earlier calls change nothing.
 - A solid area costs about what a patch does, and a huge one is refused within a second. test/large_areas.stet times those.
+- Borders cost about the same whichever way a map lies, and with a small cache as with a huge one. test/directions.stet times those.
 - The pairs are those of a plain shuffle, and the positions those of a plain sweep over a large mesh.
 - With pixels, corners are where a plain rounding puts them, taken in turns. One stays off its pixel only where rounding all of a cell's corners would spoil that cell.
 - A grid remembers what `cache_limit` says, and its memory stays bounded.

@@ -9,6 +9,7 @@ pub module
 part core/pieces, core/search
 
 import ./core/area { Area }
+import ./core/batches
 import ./core/borders { times_in }
 import ./core/geometry { Spot, encloses, is_convex, to_point, to_spot }
 import ./core/ids
@@ -341,8 +342,10 @@ pub fn Grid.pieces(edit self, cells: [CellId]) -> List<Piece> fails Problem {
   for id in chosen { @check_cell(id) }
   var pieces = List<Piece>()
   groups = borders.pieces_of(@pairing(), chosen)
-  for done, members in groups {
-    invariant @is_like(old self) and pieces.size == done
+  outlines = outlines_of(@pairing(), groups)
+  places = @place_starts(outlines)
+  for done, outline in outlines {
+    invariant pieces.size == done
     invariant every at, piece in pieces {
       piece.cells == groups[at] and has_true_loops(@recipe(), piece)
     }
@@ -360,8 +363,7 @@ pub fn Grid.pieces(edit self, cells: [CellId]) -> List<Piece> fails Problem {
         }
     }
 
-    @relaxation.trim(@cache_limit)
-    piece = @make_piece(members)
+    piece = make_piece(@recipe(), outline, places)
     proof piece_has_its_share(@recipe(), cells, chosen, piece)
     pieces.push(piece)
   }
@@ -388,8 +390,8 @@ fn Grid.make_cell(edit self, id: CellId) -> Cell {
   Cell { id, corners, quad: Quad { corners: [to_point(a), to_point(b), to_point(c), to_point(d)] } }
 }
 
-// A thin area or loop leaves dozens of partly nudged corners for each step along it, so a long one
-// has to forget as it goes. A solid area adds about one for each step, and so keeps them all.
+// A thin area leaves dozens of partly nudged corners for each step along it, so a long one has to
+// forget as it goes. A solid area adds about one for each step, and so keeps them all.
 fn Grid.trim_midway(edit self, steps: Size) {
   if steps % 1024 == 0 { @relaxation.trim(max(@cache_limit, 2 * steps)) }
 }

@@ -72,7 +72,7 @@ fn Area.bounds(self) -> Rect? {
     } else {
       Rect(disc.middle, disc.middle).grown(disc.radius)
     }
-    :plot(plot) => plot.bounds()
+    :plot(plot) => rect.around(plot.points)
   }
 }
 

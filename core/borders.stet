@@ -137,6 +137,10 @@ fn next_side(pairing: Pairing, piece: Set<CellId>, side: Side) -> Side {
   panic("at most six cells meet at a corner")
 }
 
+pub fn start_of(pairing: Pairing, side: Side) -> CornerId {
+  mesh.corners(pairing, side.cell)[side.index]
+}
+
 // The claims above are written in these terms.
 
 pub spec fn are_cells(pairing: Pairing, cells: Set<CellId>) -> Bool {
@@ -166,10 +170,6 @@ pub spec fn closes(pairing: Pairing, sides: [Side]) -> Bool {
   sides.size > 0 and every at, side in sides {
     end_of(pairing, side) == start_of(pairing, sides[if at + 1 < sides.size { at + 1 } else { 0 }])
   }
-}
-
-pub spec fn start_of(pairing: Pairing, side: Side) -> CornerId {
-  mesh.corners(pairing, side.cell)[side.index]
 }
 
 spec fn end_of(pairing: Pairing, side: Side) -> CornerId {

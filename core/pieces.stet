@@ -1,21 +1,66 @@
-// Gives the loops of a piece their positions, and tells the outer one from the holes.
+// Gives the loops of pieces their positions, and tells each outer one from the holes.
 part of quadgrid
 
-fn Grid.make_piece(edit self, cells: [CellId]) -> Piece {
-  proved require every id in cells { @has(id) }
-  claim result.cells == cells and has_true_loops(@recipe(), result)
+// A piece whose loops have their sides, but no positions yet.
+type Outline { pairing: Pairing, cells: List<CellId>, walks: List<List<Side>> }
+  claim every sides in @walks { borders.closes(@pairing, sides) }
+  claim every side: Side {
+    @walks.sum(walk => times_in(walk, side)) == Int(is_border(@pairing, @cells, side))
+  }
+
+fn outlines_of(pairing: Pairing, groups: [List<CellId>]) -> List<Outline> {
+  proved require every cells in groups {
+    every id in cells { id.is_in_range() and mesh.is_cell(pairing, id) }
+  }
+
+  claim result.size == groups.size
+  claim every at, outline in result { outline.pairing == pairing and outline.cells == groups[at] }
+
+  var outlines = List<Outline>()
+  for cells in groups {
+    outlines.push(Outline { pairing, cells, walks: borders.loops_around(pairing, Set.of(cells)) })
+  }
+
+  outlines
+}
+
+// Where the sides of all the pieces' loops start. Taken in the pieces' order, a wide map's corners
+// would be forgotten between one row and the next, so they go in batches that lie close together.
+fn Grid.place_starts(edit self, outlines: [Outline]) -> Map<CornerId, Spot> {
+  claim are_true_places(@recipe(), result)
   claim @is_like(old self)
 
+  var starts = List<CornerId>(), places = Map<CornerId, Spot>()
+  for outline in outlines {
+    for sides in outline.walks {
+      starts.extend(sides.map(side => borders.start_of(@pairing(), side)))
+    }
+  }
+
+  // A corner depends on those within about three units for each round. A batch is wider than that,
+  // so that little of its work is for its surroundings, which may be forgotten after it.
+  for batch in batches.split(starts, 8 * (@recipe().last_round() + 3)) {
+    @relaxation.trim(@cache_limit)
+    for corner in batch { places[corner] = @relaxation.place(corner) }
+  }
+
+  places
+}
+
+fn make_piece(recipe: Recipe, outline: Outline, places: Map<CornerId, Spot>) -> Piece {
+  proved require outline.pairing == recipe.pairing, are_true_places(recipe, places)
+  claim result.cells == outline.cells and has_true_loops(recipe, result)
+
+  Outline { cells, walks, .. } = outline
   var loops = List<Loop>(), areas = List<i128>()
-  walks = borders.loops_around(@pairing(), Set.of(cells))
   for done, sides in walks {
-    invariant @is_like(old self) and every each in loops { is_true_loop(@recipe(), each) }
+    invariant every each in loops { is_true_loop(recipe, each) }
     invariant every side: Side {
       loops.sum(each => times_in(each.sides, side))
         == walks[..done].sum(walk => times_in(walk, side))
     }
 
-    spots = @starts_of(sides)
+    spots = sides.map(side => places[borders.start_of(recipe.pairing, side)])
     areas.push(geometry.twice_area(spots))
     loops.push(Loop { sides, points: spots.map(to_point) })
   }
@@ -25,21 +70,12 @@ fn Grid.make_piece(edit self, cells: [CellId]) -> Piece {
   Piece { cells, outer, holes: loops }
 }
 
-fn Grid.starts_of(edit self, sides: [Side]) -> List<Spot> {
-  claim result.size == sides.size
-  claim every at, side in sides { result[at] == @place_of(borders.start_of(@pairing(), side)) }
-  claim @is_like(old self)
-
-  var spots = List<Spot>()
-  for side in sides {
-    spots.push(@relaxation.place(mesh.corners(@pairing(), side.cell)[side.index]))
-    @trim_midway(spots.size)
-  }
-
-  spots
-}
-
 // The claims about pieces are written in these terms.
+
+spec fn are_true_places(recipe: Recipe, places: Map<CornerId, Spot>) -> Bool {
+  opaque
+  every corner, spot in places { spot == place_of(recipe, corner) }
+}
 
 // Whether a side has a chosen cell on its left, and an unchosen one on its right.
 spec fn is_border(pairing: Pairing, chosen: [CellId], side: Side) -> Bool {

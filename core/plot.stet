@@ -66,11 +66,6 @@ fn bands_of(rect: Rect, height: Int) -> (Int, Int) {
   (rect.south.floor_div(height), rect.north.floor_div(height))
 }
 
-pub fn Plot.bounds(self) -> Rect? {
-  (xs, ys) = (@points.map(point => point.x), @points.map(point => point.y))
-  Rect { west: try xs.min(), east: try xs.max(), south: try ys.min(), north: try ys.max() }
-}
-
 // Whether a ray going east from a spot crosses the outline an odd number of times.
 pub fn Plot.has(self, spot: Spot) -> Bool {
   claim result == encircles(@points, spot)

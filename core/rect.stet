@@ -12,6 +12,12 @@ pub fn Rect.new(a: Spot, b: Spot) -> Rect {
   Rect { west: min(a.x, b.x), east: max(a.x, b.x), south: min(a.y, b.y), north: max(a.y, b.y) }
 }
 
+// The smallest rectangle that has some spots, if there are any.
+pub fn around(spots: [Spot]) -> Rect? {
+  (xs, ys) = (spots.map(spot => spot.x), spots.map(spot => spot.y))
+  Rect { west: try xs.min(), east: try xs.max(), south: try ys.min(), north: try ys.max() }
+}
+
 pub fn Rect.corners(self) -> [Spot; 4] {
   [
     Spot { x: @west, y: @south },
