@@ -111,7 +111,35 @@ fn check_any_borders(way: Way) {
   }
 }
 
+// The outline of a river along the x axis, which is 1,000 units long and 3 wide.
+fn river(points_per_unit: Size) -> List<Point> {
+  bank = List.filled_by(1000 * points_per_unit + 1, at => {
+    x = F64(at) / F64(points_per_unit)
+    vec2(x, 0.5 * (x / 7.0).sin())
+  })
+
+  bank + bank.reversed().map(point => point + vec2(0.0, 3.0))
+}
+
+fn count_cells(points: [Point]) -> Size {
+  var grid = Grid(7)
+  (grid.plot(points, 10_000) catch e { panic("{e}") }).size
+}
+
+fn check_level_river() {
+  level = river(64)
+  upright = level.map(point => vec2(point.y, point.x))
+  counts = (level.size, count_cells(level), count_cells(upright))
+  if counts != (128_002, 3018, 3071) { fail Mistake { what: "the rivers have {counts}" } }
+  check_alike(
+    "a level river and an upright one",
+    () => { _ = count_cells(level) },
+    () => { _ = count_cells(upright) },
+  )
+}
+
 fn main() {
+  check_level_river()
   for way in ways { check_any_borders(way) }
   check_wide_map()
 }
