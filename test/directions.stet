@@ -138,8 +138,23 @@ fn check_level_river() {
   )
 }
 
+// A plot should cost what its ground does, however finely its outline is drawn.
+fn check_any_river(way: Way) {
+  fine = river(64).map(point => way.lay(point, 1000.0))
+  coarse = river(1).map(point => way.lay(point, 1000.0))
+  check_alike(
+    "with many points and with few, a river, {way},",
+    () => { _ = count_cells(fine) },
+    () => { _ = count_cells(coarse) },
+  )
+}
+
 fn main() {
+  for way in ways {
+    check_any_river(way)
+    check_any_borders(way)
+  }
+
   check_level_river()
-  for way in ways { check_any_borders(way) }
   check_wide_map()
 }
