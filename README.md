@@ -126,7 +126,7 @@ Convexity and points are proved of the exact positions, which are whole multiple
 - An area has exactly the cells that a plain search finds, in a patch's order, and is refused only for the reasons above. The proofs would allow a window with extra cells, a disc or a plot with the wrong ones, or a refusal of any area.
 - A piece's cells all join up. Its outer loop goes counterclockwise, its holes go clockwise, and no loop passes a corner twice. The order of the ids and earlier calls change nothing.
 - A solid area costs about what a patch does, and a huge one is refused within a second. test/large_areas.stet times those.
-- Borders cost about the same whichever way a map lies, and with a small cache as with a huge one. test/directions.stet times those.
+- Borders cost about the same whichever way a map lies, and with a small cache as with a huge one. A thin plot costs about the same whichever way it runs, and with many points as with few. test/directions.stet times those.
 - The pairs are those of a plain shuffle, and the positions those of a plain sweep over a large mesh.
 - With pixels, corners are where a plain rounding puts them, taken in turns. One stays off its pixel only where rounding all of a cell's corners would spoil that cell.
 - A grid remembers what `cache_limit` says, and its memory stays bounded.

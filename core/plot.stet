@@ -1,7 +1,7 @@
 // Closed outlines, which may be concave or cross themselves.
 part proofs/plot
 
-import ./geometry { Spot, is_beyond, ticks_per_unit, wide_leftness }
+import ./geometry { Spot, is_beyond, wide_leftness }
 import ./proofs/winding { crossing }
 import ./rect { Rect }
 
@@ -11,46 +11,37 @@ pub type Plot {
   pub readonly points: List<Spot>,
   // The outline's length, in ticks.
   pub readonly length: i128,
-  // The segments that reach into each level band, so that a cell is only tried against those.
-  bands: Map<Int, List<Segment>>,
-  band_height: Int,
-} where band_height > 0
+  // This is none if there are fewer than three points.
+  outline: Stretch?,
+}
   claim every spot: Spot {
-    (hits_in_band(@bands, @band_height, spot) % 2 == 1) == encircles(@points, spot)
+    (@outline is some(whole) and whole.parts.hits(spot) % 2 == 1) == encircles(@points, spot)
   }
+
+// Segments that follow one another. They're halved again and again, so that a cell is only tried
+// against those near it, whichever way they run.
+type Stretch { chord: Segment, bounds: Rect, parts: Parts }
+  claim @bounds.has(@chord.from) and @bounds.has(@chord.to)
+  // From outside its bounds, it can't be told from the straight line between its ends.
+  claim every spot: Spot {
+    if not @bounds.has(spot) { @parts.hits(spot) % 2 == hits([@chord], spot) }
+  }
+
+type Parts = few(List<Segment>) | halves(Stretch, Stretch)
+
+// Trying this many segments is as quick as halving them.
+const few_segments = 16
 
 pub fn Plot.new(take points: List<Spot>) -> Plot {
   claim result.points == old points
 
   segments = outline_through(points)
   length = segments.sum(segment => i128(segment.length()))
-
-  // With bands as tall as the average segment is long, that segment is in three at most.
-  band_height = ticks_per_unit + Int(length / max(segments.size, 1))
-  var bands = Map<Int, List<Segment>>()
-  for done, segment in segments {
-    invariant every spot: Spot {
-      hits_in_band(bands, band_height, spot) == hits(segments[..done], spot)
-    }
-
-    (first, last) = bands_of(segment.bounds(), band_height)
-    spec before = bands
-    for band in first..last + 1 {
-      invariant every other: Int {
-        in_band(bands, other)
-          == in_band(before, other) + if first <= other < band { [segment] } else { [] }
-      }
-
-      bands.get_or_insert(band, []).push(segment)
-    }
-
-    proof segment_is_in_its_bands(segment, band_height)
-  }
-
-  Plot { points, length, bands, band_height }
+  Plot { points, length, outline: if segments.is_empty() { none } else { Stretch(segments) } }
 }
 
 fn outline_through(points: [Spot]) -> List<Segment> {
+  claim are_joined(result)
   claim every spot: Spot { (hits(result, spot) % 2 == 1) == encircles(points, spot) } by {
     hits_follow_the_outline(points, result, spot)
   }
@@ -62,28 +53,61 @@ fn outline_through(points: [Spot]) -> List<Segment> {
   })
 }
 
-fn bands_of(rect: Rect, height: Int) -> (Int, Int) {
-  (rect.south.floor_div(height), rect.north.floor_div(height))
+fn Stretch.new(segments: [Segment]) -> Stretch {
+  proved require segments.size > 0, are_joined(segments)
+  decreases segments.size
+  claim result.chord == chord_of(segments) and are_within(segments, result.bounds)
+  claim every spot: Spot { result.parts.hits(spot) == hits(segments, spot) }
+
+  chord = Segment { from: segments[0].from, to: segments[segments.size - 1].to }
+  if segments.size <= few_segments {
+    var bounds = chord.bounds()
+    for done, segment in segments {
+      invariant are_within(segments[..done], bounds)
+
+      bounds = bounds.joined(segment.bounds())
+    }
+
+    proof chord_stands_in(segments, bounds)
+    return Stretch { chord, bounds, parts: :few(segments) }
+  }
+
+  // allow(deep-input): each level halves the segments.
+  (first, second) = (Stretch(segments[..segments.size / 2]), Stretch(segments[segments.size / 2..]))
+  bounds = first.bounds.joined(second.bounds)
+  proof chord_stands_in(segments, bounds)
+  Stretch { chord, bounds, parts: :halves(first, second) }
 }
 
 // Whether a ray going east from a spot crosses the outline an odd number of times.
 pub fn Plot.has(self, spot: Spot) -> Bool {
   claim result == encircles(@points, spot)
 
-  segments = @bands.get(spot.y.floor_div(@band_height)) else return false
-  segments.count(segment => segment.passes_east_of(spot)) % 2 == 1
+  @outline is some(whole) and whole.passes_east_of(spot)
 }
 
 pub fn Plot.touches(self, rect: Rect) -> Bool { @has(rect.corners()[0]) or @outline_touches(rect) }
 
 pub fn Plot.outline_touches(self, rect: Rect) -> Bool {
-  (first, last) = bands_of(rect, @band_height)
-  for band in first..last + 1 {
-    segments = @bands.get(band) else continue
-    if segments.any(segment => segment.touches(rect)) { return true }
-  }
+  @outline is some(whole) and whole.touches(rect)
+}
 
-  false
+// Whether it does so an odd number of times.
+fn Stretch.passes_east_of(self, spot: Spot) -> Bool {
+  claim result == (@parts.hits(spot) % 2 == 1)
+
+  if not @bounds.has(spot) { return @chord.passes_east_of(spot) }
+  match @parts {
+    :few(segments) => segments.count(segment => segment.passes_east_of(spot)) % 2 == 1
+    :halves(first, second) => first.passes_east_of(spot) != second.passes_east_of(spot)
+  }
+}
+
+fn Stretch.touches(self, rect: Rect) -> Bool {
+  @bounds.touches(rect) and match @parts {
+    :few(segments) => segments.any(segment => segment.touches(rect))
+    :halves(first, second) => first.touches(rect) or second.touches(rect)
+  }
 }
 
 fn Segment.bounds(self) -> Rect { Rect(@from, @to) }

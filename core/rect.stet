@@ -36,6 +36,16 @@ pub fn Rect.grown(self, margin: Int) -> Rect {
   }
 }
 
+// The smallest rectangle that has both.
+pub fn Rect.joined(self, other: Rect) -> Rect {
+  Rect {
+    west: min(@west, other.west),
+    east: max(@east, other.east),
+    south: min(@south, other.south),
+    north: max(@north, other.north),
+  }
+}
+
 pub fn Rect.nearest_to(self, spot: Spot) -> Spot {
   Spot { x: spot.x.clamp(@west, @east), y: spot.y.clamp(@south, @north) }
 }

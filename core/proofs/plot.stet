@@ -1,27 +1,56 @@
-// Proves that trying the segments in a spot's band is as good as going round the whole outline.
+// Proves that trying the stretches around a spot is as good as going round the whole outline.
 part of plot
 
 spec fn hits(segments: [Segment], spot: Spot) -> Int {
   segments.count(segment => crossing(segment.from, segment.to, spot) != 0)
 }
 
-spec fn in_band(bands: Map<Int, List<Segment>>, band: Int) -> [Segment] {
-  if bands.has(band) { bands[band] } else { [] }
-}
+spec fn Parts.hits(self, spot: Spot) -> Int {
+  claim result >= 0
 
-spec fn hits_in_band(bands: Map<Int, List<Segment>>, height: Int, spot: Spot) -> Int {
-  hits(in_band(bands, spot.y.floor_div(max(height, 1))), spot)
-}
-
-proof fn segment_is_in_its_bands(segment: Segment, height: Int) {
-  require height > 0
-
-  spec bands = bands_of(segment.bounds(), height)
-  claim every spot: Spot {
-    if crossing(segment.from, segment.to, spot) != 0 {
-      bands.0 <= spot.y.floor_div(height) <= bands.1
-    }
+  match self {
+    :few(segments) => hits(segments, spot)
+    :halves(first, second) => first.parts.hits(spot) + second.parts.hits(spot)
   }
+}
+
+spec fn are_joined(segments: [Segment]) -> Bool {
+  every at in 1..segments.size { segments[at - 1].to == segments[at].from }
+}
+
+spec fn are_within(segments: [Segment], bounds: Rect) -> Bool {
+  every segment in segments { bounds.has(segment.from) and bounds.has(segment.to) }
+}
+
+spec fn chord_of(segments: [Segment]) -> Segment {
+  require segments.size > 0
+
+  Segment { from: segments[0].from, to: segments[segments.size - 1].to }
+}
+
+proof fn chord_stands_in(segments: [Segment], bounds: Rect) {
+  require segments.size > 0, are_joined(segments), are_within(segments, bounds)
+  claim every spot: Spot {
+    if not bounds.has(spot) { hits(segments, spot) % 2 == hits([chord_of(segments)], spot) }
+  } by {
+    if not bounds.has(spot) { chord_stands_in_at(segments, bounds, spot) }
+  }
+}
+
+proof fn chord_stands_in_at(segments: [Segment], bounds: Rect, spot: Spot) {
+  require segments.size > 0,
+    are_joined(segments),
+    are_within(segments, bounds),
+    not bounds.has(spot)
+  decreases segments.size
+  claim hits(segments, spot) % 2 == hits([chord_of(segments)], spot)
+
+  if segments.size == 1 { return }
+  (start, last) = (segments[0].from, segments[segments.size - 1])
+  chord_stands_in_at(segments[..segments.size - 1], bounds, spot)
+  winding.crossing_of_a_clear_side(start, last.from, spot)
+  winding.crossing_of_a_clear_side(last.from, last.to, spot)
+  winding.crossing_of_a_clear_side(start, last.to, spot)
 }
 
 proof fn hits_follow_the_outline(points: [Spot], segments: [Segment], spot: Spot) {
