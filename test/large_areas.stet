@@ -50,5 +50,9 @@ fn main() {
   check_refusal("window", (edit grid) => grid.window(corners[0], corners[2], 2000))
   check_refusal("plot", (edit grid) => grid.plot(corners, 2000))
   check_refusal("disc", (edit grid) => grid.disc(vec2(0.0, 0.0), 1e9, 2000))
+  for far in [vec2(1e9, 0.0), vec2(0.0, 1e9), vec2(1e9, 1000.0), vec2(4_002_001.0, 0.0)] {
+    check_refusal("thin window", (edit grid) => grid.window(vec2(0.0, 0.0), far, 1_000_000))
+  }
+
   check_solid_areas()
 }

@@ -17,6 +17,19 @@ test "so is a window that's a very long line" {
   expect grid.window(vec2(0.0, 0.0), vec2(0.0, 1e4), 100) fails :too_large
 }
 
+test "a long window that's out of range is refused for that" {
+  var grid = Grid(7)
+  expect grid.window(vec2(0.0, 0.0), vec2(each(3e9, 1e10), 0.0), 1_000_000) fails :out_of_range
+}
+
+test "a line is given if its cells are allowed" {
+  var grid = Grid(7)
+  (origin, east) = (vec2(0.0, 0.0), vec2(1000.0, 0.0))
+  expect grid.window(origin, east, 1283).size == 1283
+  expect grid.window(origin, east, 1282) fails :too_large
+  expect grid.window(origin, vec2(0.0, 1000.0), 1282).size == 1282
+}
+
 test "an area that's large enough to be sized up first is still given if it just fits" {
   var grid = Grid(7, Options { rounds: 0 })
   (corner, middle) = (vec2(100.0, 70.0), vec2(50.0, 35.0))
