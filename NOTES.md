@@ -38,6 +38,7 @@
 - For a point that's outside its shape by at most 2⁻²⁰ of a unit, `unbend` gives the nearest point of the edge. That goes for any `Quad`, whatever its size.
 - A window gets a cell for any point of it, even one that lies between two rounded points.
 - An area reaches out of range if it would list a cell that's out of range, or if a lookup would refuse one of its outermost points. Those are a window's corners, a plot's points, and where a disc comes nearest to each side of the range.
+- An outline's length is measured after its points are rounded.
 - A huge area that only grazes the rim may be refused as too large, and not as out of range.
 - An empty area is refused too if its points are out of range: a plot's one or two, or the middle of a disc with a negative radius.
 - A radius is rounded before its sign is read, so one that rounds to 0 isn't negative.

@@ -58,9 +58,15 @@ A point that `cell_at` puts in a cell unbends into that cell's unit square, ends
 
 A grid's calls fail with a `Problem` for an id that the grid doesn't have, or a place outside its range, which is about two billion units each way.
 
-Windows, discs and plots are *areas*. Their points and radii, and cells' centers, are first rounded to about a millionth of a unit, and after that the answers are exact. A point on a cell's side, or a center on a plot's outline, counts as a hair to the east, or on a level line, to the north. An area is refused whole: as `:out_of_range` if it reaches out of range or has a number that isn't finite, and otherwise as `:too_large` if it has more than `max_cells`. A huge one is refused at once, and any other as soon as one cell too many is found. An area that's too large, and clips the range's ragged rim only well away from its corners, may be refused as `:too_large`.
+Windows, discs and plots are *areas*. Their points and radii, and cells' centers, are first rounded to about a millionth of a unit, and after that the answers are exact. A point on a cell's side, or a center on a plot's outline, counts as a hair to the east, or on a level line, to the north. An area is refused whole: as `:out_of_range` if it reaches out of range or has a number that isn't finite, and otherwise as `:too_large` if it has more than `max_cells`. An area that's too large, and clips the range's ragged rim only well away from its corners, may be refused as `:too_large`.
 
-**A plot is also too large if its outline is longer than 4,000 + 8 × `max_cells` units.** That bounds the work for a hair-thin one.
+**A window or a plot is also too large if its outline is longer than 4,000 + 8 × `max_cells` units.** A line's outline is twice its length.
+
+These are sure to be refused at once:
+- a window or a plot whose outline is too long
+- a disc whose radius is over 150 × (`rounds` + 2) + √`max_cells` units.
+
+At the very rim of the range, up to 2,000 cells are tried first, to see whether it's out of range. Any other area may be searched until one cell too many is found, so refusing it can cost as much as giving `max_cells` cells. With a million allowed and the default options, that's about 15 s for a solid area, three minutes for a window that's a line, and up to about 20 minutes for a hair-thin plot of the greatest length. So keep `max_cells` near what you need.
 
 Cells join into a piece across sides, and never by a corner alone. A loop's sides are those of the piece's own cells, with the piece on the left, so outer loops go counterclockwise, and holes clockwise. No loop passes a corner twice: where a ring closes only at a corner, its hole touches the outer loop there. An island in a hole is its own piece. No order in an answer depends on the order of your ids, or on earlier calls.
 
@@ -125,7 +131,7 @@ Convexity and points are proved of the exact positions, which are whole multiple
 - A patch is refused only if part of it is out of range, and a patch id's `neighbors()` are those that touch it.
 - An area has exactly the cells that a plain search finds, in a patch's order, and is refused only for the reasons above. The proofs would allow a window with extra cells, a disc or a plot with the wrong ones, or a refusal of any area.
 - A piece's cells all join up. Its outer loop goes counterclockwise, its holes go clockwise, and no loop passes a corner twice. The order of the ids and earlier calls change nothing.
-- A solid area costs about what a patch does, and a huge one is refused within a second. test/large_areas.stet times those.
+- A solid area costs about what a patch does, and a huge square, disc or thin window is refused within a second. test/large_areas.stet times those. Which areas are sure to be refused at once is tested too.
 - Borders cost about the same whichever way a map lies, and with a small cache as with a huge one. A thin plot costs about the same whichever way it runs, and with many points as with few. test/directions.stet times those.
 - The pairs are those of a plain shuffle, and the positions those of a plain sweep over a large mesh.
 - With pixels, corners are where a plain rounding puts them, taken in turns. One stays off its pixel only where rounding all of a cell's corners would spoil that cell.

@@ -156,6 +156,8 @@ pub fn Grid.cell_at(edit self, point: Point) -> Cell fails Problem {
 //
 // An area's points are first rounded as `cell_at` rounds them, and its cells come in the order that
 // a patch has them. It's refused if it reaches out of range, or else if it has over `max_cells`.
+// A window or a plot is also too large if its outline is longer than 4,000 units and 8 for each of
+// `max_cells`.
 pub fn Grid.window(edit self, corner: Point, opposite: Point, max_cells: Size) -> List<Cell>
     fails Problem {
   claim if succeeds { @are_true_cells(result) and result.size <= max_cells }
@@ -178,8 +180,7 @@ pub fn Grid.disc(edit self, middle: Point, radius: F64, max_cells: Size) -> List
 }
 
 // The cells whose centers are inside a closed outline, by the odd-even rule. A center that's on it
-// counts as a hair to the east, or on a level edge, to the north. It's also too large if it's
-// longer than 4,000 units and 8 for each of `max_cells`. See `window` for the rest.
+// counts as a hair to the east, or on a level edge, to the north. See `window` for the rest.
 pub fn Grid.plot(edit self, points: [Point], max_cells: Size) -> List<Cell> fails Problem {
   claim if succeeds { @are_true_cells(result) and result.size <= max_cells }
   claim @is_like(old self)

@@ -356,3 +356,14 @@ test "points are found two billion units out, and refused well beyond that" {
   expect grid.cell_at(vec2(far, 0.0)) fails :out_of_range
   expect grid.cell_at(vec2(0.0, far)) fails :out_of_range
 }
+
+test "a disc that README.md says is refused at once is refused before any cell is made" (
+  rounds: Rounds,
+  pixels_per_unit: PixelsPerUnit?,
+  max_cells: u32,
+) {
+  var grid = Grid(7, Options { rounds, pixels_per_unit })
+  radius = 150.0 * F64(rounds + 2) + F64(max_cells).sqrt()
+  expect grid.disc(vec2(0.0, 0.0), radius * each(1.0, 1.3, 1000.0), max_cells) fails :too_large
+  expect grid.known_after(0).size == 0
+}

@@ -33,9 +33,15 @@ pub fn Area.outermost(self) -> List<Spot> {
   }
 }
 
-// A hair-thin plot has few cells, but each one along it has to be tried, so its length is limited.
+// A thin area has few cells for its length, and each is slow to make, so that length is limited.
 pub fn Area.is_too_long(self, max_cells: Size) -> Bool {
-  self is :plot(plot) and plot.length > (4000 + 8 * i128(max_cells)) * ticks_per_unit
+  length = match self {
+    :window(window) => 2 * (i128(window.east - window.west) + (window.north - window.south))
+    :disc(_) => return false
+    :plot(plot) => plot.length
+  }
+
+  length > (4000 + 8 * i128(max_cells)) * ticks_per_unit
 }
 
 // A number of cells that the area surely has, if no point of a cell is more than `drift` steps of
@@ -45,10 +51,7 @@ pub fn Area.fewest_cells(self, drift: Int) -> i128 {
   margin = 4 * drift * ticks_per_unit
   bounds = @bounds() else return 0
   (width, height) = ((bounds.east - bounds.west) / blocks, (bounds.north - bounds.south) / blocks)
-
-  // A window that's too thin for the blocks still has cells all along it.
-  along = if self is :window(_) { blocks * max(width, height) / (2 * margin) } else { 0 }
-  if blocks * min(width, height) < 2 * margin { return along }
+  if blocks * min(width, height) < 2 * margin { return 0 }
 
   var held = 0
   for at in 0..blocks * blocks {
@@ -58,7 +61,7 @@ pub fn Area.fewest_cells(self, drift: Int) -> i128 {
   }
 
   // Any 3 by 2 units have a vertex, and a vertex has three cells or more.
-  max(along, i128(3 * held) * (width / (3 * ticks_per_unit)) * (height / (2 * ticks_per_unit)))
+  i128(3 * held) * (width / (3 * ticks_per_unit)) * (height / (2 * ticks_per_unit))
 }
 
 // How many blocks an area's bounds are cut into, along each axis.
