@@ -83,3 +83,39 @@ test "with seed 12, there are still ponds and houses" {
   picture = village(12).text()
   expect picture.contains(pond[0].color) and picture.contains(house[1].color)
 }
+
+// In the picture's thousandths of a unit, so that this is exact.
+fn turn(a: Point, b: Point, c: Point) -> F64 {
+  ((b - a) * 1000.0).map(F64.round).cross(((c - a) * 1000.0).map(F64.round))
+}
+
+// Two shapes overlap if their sides cross, or if one has a corner inside the other.
+fn overlap(one: Quad, other: Quad) -> Bool {
+  if (one.corners[0] - other.corners[0]).length() > 4.0 { return false }
+  has_inside(one, other.corners) or has_inside(other, one.corners) or [0, 1, 2, 3].any(ours => {
+    [a, b, _, _] = one.turned(ours).corners
+    [0, 1, 2, 3].any(theirs => {
+      [c, d, _, _] = other.turned(theirs).corners
+      turn(a, b, c) * turn(a, b, d) < 0.0 and turn(c, d, a) * turn(c, d, b) < 0.0
+    })
+  })
+}
+
+fn has_inside(quad: Quad, points: [Point]) -> Bool {
+  points.any(point => {
+    [0, 1, 2, 3].all(at => turn(quad.corners[at], quad.corners[(at + 1) % 4], point) > 0.0)
+  })
+}
+
+fn expect_roofs_are_clear(picture: Str) {
+  walls = shapes_in(picture, wall[0].color) + shapes_in(picture, gate[0].color)
+  for slope in shapes_in(picture, house[1].color) + shapes_in(picture, house[2].color) {
+    expect not walls.any(shape => overlap(shape, slope))
+  }
+}
+
+test "with seed 1, no wall or tower is on a roof, and the other houses stay" {
+  picture = village(1).text()
+  expect_roofs_are_clear(picture)
+  expect shapes_in(picture, house[1].color).size >= 132
+}
