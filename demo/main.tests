@@ -71,9 +71,11 @@ fn expect_wall_is_clear(seed: Int) {
     expect not covers(ponds, point)
     expect not covers(paths, point)
   }
+
+  expect_roofs_are_clear(picture)
 }
 
-test "the wall misses the ponds, and the paths from houses to their roads" {
+test "the wall misses the roofs, the ponds, and the paths from houses to their roads" {
   expect_wall_is_clear(each(0..=20))
 }
 
@@ -118,4 +120,13 @@ test "with seed 1, no wall or tower is on a roof, and the other houses stay" {
   picture = village(1).text()
   expect_roofs_are_clear(picture)
   expect shapes_in(picture, house[1].color).size >= 132
+}
+
+test "no wall or tower is on a roof with any seed" (seed: Int) {
+  set_time_limit(120s)
+  expect_roofs_are_clear(village(seed).text())
+}
+
+test "nor is one where a roof is only clear until the picture is rounded" {
+  expect_roofs_are_clear(village(each(26, 154, 186)).text())
 }
