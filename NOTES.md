@@ -21,6 +21,7 @@
 11. Pixels per unit change no id, neighbor or row, and no cell's patch. With them off, every answer is as it was before that option.
 12. A lookup gives the cell whose corners, as the grid gives them, surround the point.
 13. A point that a lookup puts in a cell unbends into that cell's unit square.
+14. In the demo, no wall or tower overlaps a roof.
 
 ## Other rules
 - Triangles are paired only within a patch, and until no two single ones touch there.
@@ -44,4 +45,4 @@
 - A radius is rounded before its sign is read, so one that rounds to 0 isn't negative.
 - Cells in an area or a piece are in a patch's order: by r, then q, then direction. Pieces go by their first cells. A loop starts at its first side in that order, and holes go by those sides.
 - Of several bad ids that are given for borders, the first in that order is the one refused.
-- In the demo, the wall never runs through a pond, or between a house and the road that it faces.
+- In the demo, the wall never runs through a pond, or between a house and the road that it faces. A house that the wall would touch faces another road if it can, and is otherwise left out.

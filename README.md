@@ -139,5 +139,5 @@ Convexity and points are proved of the exact positions, which are whole multiple
 - Nudging makes cells squarer, on the borders too, and leaves them about one unit in area. The proofs would allow a sliver, as long as it's convex.
 - Artwork fills the inside of its cell, and `unbend` undoes `bend`. A point that a lookup puts in a cell unbends into its unit square, and one that's over 0.00001 units outside doesn't. The farthest cells are within the four billion units that the proofs about artwork cover.
 - With pixels off, this version gives the grids that the first one gave, for 26 choices of seed, options and place, and saved ids read back.
-- The demo's wall and towers miss its ponds, and the paths from its houses to their roads.
+- The demo's wall and towers miss its roofs, its ponds, and the paths from its houses to their roads.
 - A lookup with 200 rounds finishes. That takes two minutes, so it's in slow/most_rounds.stet, which is run by hand.

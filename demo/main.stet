@@ -17,8 +17,7 @@ const road = [Block { color: "#efe0b9", x: (0.22, 0.78), y: (0.0, 1.0) }]
 // This runs from a house to the road that it faces.
 const path = Block { color: "#efe0b9", x: (0.42, 0.58), y: (-0.25, 0.3) }
 
-const house = [
-  path,
+const roof = [
   Block { color: "#cf6a4c", x: (0.14, 0.86), y: (0.2, 0.5) },
   Block { color: "#a34a35", x: (0.14, 0.86), y: (0.5, 0.8) },
 ]
@@ -53,6 +52,13 @@ fn coordinates(points: [Point]) -> Text {
   points.map(point => "{point.x.to_fixed(3)},{(-point.y).to_fixed(3)}").join(" ")
 }
 
+// A shape with its corners rounded as `coordinates` rounds them.
+fn as_drawn(quad: Quad) -> Quad {
+  var drawn = quad
+  for edit corner in drawn.corners { corner = (corner * 1000.0).map(F64.round) / 1000.0 }
+  drawn
+}
+
 // Lines that are parallel to the artwork's sides stay straight, so a block's corners are enough.
 fn bent(block: Block, quad: Quad) -> Quad {
   Block { x, y, .. } = block
@@ -81,6 +87,13 @@ fn is_beyond_a_side(quad: Quad, other: Quad) -> Bool {
     [from, to, _, _] = other.turned(side).corners
     quad.corners.all(corner => (to - from).cross(corner - from) < 0.0)
   })
+}
+
+// A roof is compared as it's drawn, since rounding can put one that's barely clear under the wall.
+fn has_room_for_house(walls: [Shape], lot: Quad) -> Bool {
+  drawn = walls.map(shape => Shape { ..shape, quad: as_drawn(shape.quad) })
+  is_clear_of(walls, bent(path, lot))
+    and roof.all(block => is_clear_of(drawn, as_drawn(bent(block, lot))))
 }
 
 // Both ends of each piece of road, along a few rows that cross the given cells.
@@ -121,11 +134,12 @@ fn draw_tile(
       if roads.has(cell.id.side(index)) { draw(edit shapes, road, cell.quad.turned(index)) }
     }
   } else if not fronts.is_empty() {
-    // Houses thin out away from the middle, and face a road with no wall or tower in the way.
+    // Houses thin out away from the middle, and face a road in a way that's clear of the wall.
     if rng.float() * 12.0 + 4.0 <= cell.quad.center().length() { return }
     lots = fronts.map(index => cell.quad.turned(index))
-    lot = lots.first_where(quad => is_clear_of(walls, bent(path, quad))) else return
-    draw(edit shapes, house, lot)
+    lot = lots.first_where(quad => has_room_for_house(walls, quad)) else return
+    draw(edit shapes, [path], lot)
+    draw(edit shapes, roof, lot)
   } else if ring.all(other => is_remote(grid, roads, other)) {
     // A pond takes up the whole ring, so it's left out if the wall touches any part of it.
     if ring.size == 6

@@ -1,7 +1,7 @@
 test "a village has roads, houses and fields, and depends on its seed" {
   picture = village(7).text()
   expect picture.starts_with("<svg") and picture.ends_with("</svg>")
-  expect [road[0], house[1], field[0]].all(block => picture.contains(block.color))
+  expect [road[0], roof[0], field[0]].all(block => picture.contains(block.color))
   expect picture != village(8).text()
 }
 
@@ -66,7 +66,7 @@ fn expect_wall_is_clear(seed: Int) {
   picture = village(seed).text()
   ponds = shapes_in(picture, pond[0].color)
   paths = shapes_in(picture, path.color).filter(shape => shape.area() < 0.2)
-  expect paths.size == shapes_in(picture, house[1].color).size
+  expect paths.size == shapes_in(picture, roof[0].color).size
   for point in along_the_wall(picture) {
     expect not covers(ponds, point)
     expect not covers(paths, point)
@@ -83,7 +83,7 @@ test "so do towers that lean far out" { expect_wall_is_clear(each(239, 537, 2320
 
 test "with seed 12, there are still ponds and houses" {
   picture = village(12).text()
-  expect picture.contains(pond[0].color) and picture.contains(house[1].color)
+  expect picture.contains(pond[0].color) and picture.contains(roof[0].color)
 }
 
 // In the picture's thousandths of a unit, so that this is exact.
@@ -111,7 +111,7 @@ fn has_inside(quad: Quad, points: [Point]) -> Bool {
 
 fn expect_roofs_are_clear(picture: Str) {
   walls = shapes_in(picture, wall[0].color) + shapes_in(picture, gate[0].color)
-  for slope in shapes_in(picture, house[1].color) + shapes_in(picture, house[2].color) {
+  for slope in shapes_in(picture, roof[0].color) + shapes_in(picture, roof[1].color) {
     expect not walls.any(shape => overlap(shape, slope))
   }
 }
@@ -119,7 +119,7 @@ fn expect_roofs_are_clear(picture: Str) {
 test "with seed 1, no wall or tower is on a roof, and the other houses stay" {
   picture = village(1).text()
   expect_roofs_are_clear(picture)
-  expect shapes_in(picture, house[1].color).size >= 132
+  expect shapes_in(picture, roof[0].color).size >= 132
 }
 
 test "no wall or tower is on a roof with any seed" (seed: Int) {
@@ -129,4 +129,26 @@ test "no wall or tower is on a roof with any seed" (seed: Int) {
 
 test "nor is one where a roof is only clear until the picture is rounded" {
   expect_roofs_are_clear(village(each(26, 154, 186)).text())
+}
+
+test "every house that's clear of the wall is kept" {
+  seed = each(1, 7, 12)
+  picture = village(seed).text()
+  walls = shapes_in(picture, wall[0].color) + shapes_in(picture, gate[0].color)
+
+  // These are the same village's tiles, as they'd be with no wall.
+  var grid = Grid(seed, Options { patch_radius: 3 }), rng = random.new(seed), tiles = List<Shape>()
+  middle_cells = grid.patch(PatchId { q: 0, r: 0 })
+  roads = lay_roads(grid, middle_cells, edit rng)
+  corner = vec2(picture_reach, picture_reach)
+  for cell in grid.window(-corner, corner, 2000) {
+    draw_tile(edit tiles, edit grid, roads, [], cell, edit rng)
+  }
+
+  for at, tile in tiles {
+    if tile.color != roof[0].color { continue }
+    path_and_roof = tiles[at - 1..at + 2]
+    is_clear = path_and_roof.all(part => not walls.any(shape => overlap(shape, part.quad)))
+    expect picture.contains(polygon(tile).text()) == is_clear
+  }
 }
