@@ -1,11 +1,7 @@
 # Notes
 
 ## Open questions
-- Is it all right that some corners stay off their pixels at 2 pixels per unit? Taking every corner to
-  its nearest pixel there would leave about one cell in 70 with a straight or a concave corner, against
-  rule 1. So that last nudge is refused like any other, and about one corner in 70 stays where its
-  rounds left it. None has been seen at 4 or more. The other choices are to allow only 4 and up, or to
-  send such a corner to a pixel that isn't its nearest.
+None.
 
 ## Rules that must always hold
 1. Every cell has exactly four sides and is convex. A nudge that would spoil that is refused.

@@ -91,6 +91,8 @@ A solid area costs about as much for each cell as a patch does. A thin one costs
 
 A solid map has about one corner for each cell, and a lookup far from any other finishes about 25. So the default `cache_limit` keeps a map of about 90,000 cells familiar, or about 4,000 scattered places. If you jump around more than that, raise it. To get to know a map quickly, ask for its patches first.
 
+**With many rounds, scattered lookups need a higher `cache_limit`,** even on a map of that size, since each leaves many partly nudged corners. At 50 rounds, 10,000 lookups in a square of 290 units take 261 s by default, and 10 s with a limit of 100 million.
+
 ## What's proved
 These hold for every seed and all options.
 

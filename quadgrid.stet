@@ -48,7 +48,8 @@ pub data Options {
   // nudged, it may hold twice this, and what two calls need. This changes no answer.
   cache_limit: Size = 100_000,
   // Gives each corner one last nudge, to the nearest whole pixel. Like any nudge, that's refused if
-  // a cell would stop being convex, which happens at 2. Positions are still in units.
+  // a cell would stop being convex, which happens at 2, and rarely at 4. Positions are still in
+  // units.
   pixels_per_unit: PixelsPerUnit? = none,
 }
 

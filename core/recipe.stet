@@ -9,7 +9,7 @@ pub type Rounds = Int where 0 <= it <= 200
 pub data Recipe { pairing: Pairing, rounds: Rounds, pixels_per_unit: PixelsPerUnit? = none }
 
 // The round after which a corner is finished. The nudge onto a pixel is a round of its own, so that
-// corners take turns at it, and it's refused like any other. With pixels of half a unit, rounding
+// corners take turns at it, and it's refused like any other. With coarse pixels, rounding
 // every corner would leave some cells with a straight or a concave corner.
 pub fn Recipe.last_round(self) -> Size {
   if @pixels_per_unit is none { @rounds } else { @rounds + 1 }

@@ -163,7 +163,7 @@ test "corners are where a plain rounding of the finished grid puts them" (
   }
 }
 
-test "a corner stays off its pixel only at 2 per unit, and only where rounding would spoil a cell" {
+test "a corner stays off its pixel only where rounding would spoil a cell" {
   (rounds, pixels_per_unit) = (each(0, 1, 6), 2 << each(0..10))
   var grid = grid_with(pixels_per_unit, rounds), plain = grid_with(none, rounds), refused = 0
   (ours, theirs) = (block_around(edit grid, h, 6), block_around(edit plain, h, 6))
@@ -178,5 +178,16 @@ test "a corner stays off its pixel only at 2 per unit, and only where rounding w
     })
   }
 
+  // It happens at 4 too, but so rarely that this block has no such corner.
   expect (refused > 0) == (pixels_per_unit == 2)
+}
+
+test "a corner may stay off its pixel at 4 per unit" {
+  var grid = Grid(8, Options { pixels_per_unit: 4 })
+  expect grid.cell(CellId { q: 127, r: 12, direction: :west }).quad.corners == [
+    vec2(294.25, 23.0),
+    vec2(293.25, 23.0),
+    vec2(293.2505922317505, 22.373339653015137),
+    vec2(294.0, 22.25),
+  ]
 }
