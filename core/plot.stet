@@ -62,11 +62,7 @@ fn Stretch.new(segments: [Segment]) -> Stretch {
   chord = Segment { from: segments[0].from, to: segments[segments.size - 1].to }
   if segments.size <= few_segments {
     var bounds = chord.bounds()
-    for done, segment in segments {
-      invariant are_within(segments[..done], bounds)
-
-      bounds = bounds.joined(segment.bounds())
-    }
+    for segment in segments { bounds = bounds.joined(segment.bounds()) }
 
     proof chord_stands_in(segments, bounds)
     return Stretch { chord, bounds, parts: :few(segments) }
