@@ -66,7 +66,7 @@ These are sure to be refused at once:
 - a window or a plot whose outline is too long
 - a disc whose radius is over 150 × (`rounds` + 2) + √`max_cells` units.
 
-At the very rim of the range, up to 2,000 cells are tried first, to see whether it's out of range. Any other area may be searched until one cell too many is found, so refusing it can cost as much as giving `max_cells` cells. With a million allowed and the default options, that's about 15 s for a solid area, three minutes for a window that's a line, and up to about 20 minutes for a hair-thin plot of the greatest length. So keep `max_cells` near what you need.
+At the very rim of the range, up to 2,000 cells are tried first, to see whether it's out of range. Any other area may be searched until one cell too many is found, so refusing it can cost as much as giving `max_cells` cells. With a million allowed and the default options, that's about 15 s for a solid area, and up to four minutes and 1.7 GB for a window that's a line. A hair-thin plot of the greatest length could take five times that. So keep `max_cells` near what you need.
 
 Cells join into a piece across sides, and never by a corner alone. A loop's sides are those of the piece's own cells, with the piece on the left, so outer loops go counterclockwise, and holes clockwise. No loop passes a corner twice: where a ring closes only at a corner, its hole touches the outer loop there. An island in a hole is its own piece. No order in an answer depends on the order of your ids, or on earlier calls.
 
