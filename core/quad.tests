@@ -51,3 +51,11 @@ test "turning stands the artwork on another side" {
   expect square.turned(1).bend(vec2(0.5, 0.0)) == vec2(3.0, 2.0)
   expect square.turned(-1) == square.turned(3) and square.turned(4) == square
 }
+
+test "a point within a tick of any shape unbends onto its edge, and a farther one doesn't" {
+  expect square.unbend(vec2(0.9999995, 2.0)) == vec2(0.0, 0.5)
+  expect square.unbend(vec2(3.0000005, 3.0000005)) == vec2(1.0, 1.0)
+  expect square.unbend(vec2(0.999998, 2.0)) is some(art)
+    and art.y == 0.5
+    and (art.x + 0.000001).abs() <= 1e-12
+}

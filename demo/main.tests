@@ -1,3 +1,24 @@
+import codec
+import sha256
+import system { Env, FakeEnv, FakeLog, FakeStdout, Log, Stdout }
+
+with Env = FakeEnv.new(), Log = FakeLog.new(), Stdout, Console = FakeStdout.new()
+
+test "the demo prints the picture for seed 7 if it's given no seed" {
+  Env.arguments = each([], ["7"])
+  expect main() == 0
+  expect Stdout.out.size == 333_890 and Stdout.out.utf8_lossy().count("<polygon") == 3665
+  expect codec.hex(sha256.sha256(Stdout.out))
+    == "c48020d3cf0c9f7afaa3d80dca16b4978b122f740406ad872be492fa7063d3f8"
+}
+
+test "the demo refuses any arguments but one whole number" {
+  Env.arguments = each(["x"], ["1.5"], ["1", "2"])
+  expect main() == 2
+  expect Stdout.out.is_empty()
+  expect Log.lines == ["the only argument is the seed, which is a whole number"]
+}
+
 test "a village has roads, houses and fields, and depends on its seed" {
   picture = village(7).text()
   expect picture.starts_with("<svg") and picture.ends_with("</svg>")

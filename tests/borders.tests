@@ -189,3 +189,21 @@ test "three holes may meet at one corner" {
   expect_true_pieces(edit grid, cells)
   expect grid.pieces(ids_of(cells)).flat_map(piece => piece.holes).size == 3
 }
+
+test "each loop starts at its first side, and holes go in the order of those sides" {
+  var grid = Grid(7)
+  gaps = [
+    CellId { q: -2, r: 1, direction: :south_east },
+    CellId { q: 2, r: -1, direction: :north_east },
+    CellId { q: 1, r: -2, direction: :east },
+  ]
+
+  pieces = grid.pieces(ids_of(grid.disc(vec2(0.0, 0.0), 6.0, 2000)).filter(id => not gaps.has(id)))
+  expect summary(pieces) == "109 in [42, 4, 4, 4]"
+  expect loops_of(pieces[0]).map(each => each.sides[0]) == [
+    CellId { q: 1, r: -3, direction: :east }.side(0),
+    CellId { q: 1, r: -2, direction: :north_west }.side(0),
+    CellId { q: 2, r: -1, direction: :east }.side(3),
+    CellId { q: -1, r: 0, direction: :north_east }.side(2),
+  ]
+}

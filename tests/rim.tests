@@ -57,3 +57,17 @@ test "a huge disc that just reaches over a slanted rim is out of range" {
   expect grid.disc(at_rim - outward * 1e9, 1e9 + 6.0, 2000) fails :out_of_range
   expect grid.disc(at_rim - outward * 1e9, 1e9 - 6.0, 2000) fails :too_large
 }
+
+test "a window at the rim is refused as out of range before it's refused as too large" {
+  var grid = Grid(7)
+  corner = vec2(-30.0, 2_058_534_860.0)
+  (inside, beyond) = (vec2(30.0, 2_058_534_910.0), vec2(30.0, 2_058_534_915.0))
+  expect grid.window(corner, inside, 3164).size == 3164
+  for max_cells in [3163, 0] {
+    expect grid.window(corner, inside, max_cells) fails :too_large
+  }
+
+  for max_cells in [3164, 3163, 0] {
+    expect grid.window(corner, beyond, max_cells) fails :out_of_range
+  }
+}
