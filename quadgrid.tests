@@ -1,19 +1,7 @@
 import vectors { vec2 }
+import ./tests/helpers { QuickScene, SmallScene }
 
 const origin = PatchId { q: 0, r: 0 }
-
-// These go a little past the defaults.
-type SmallRadius = Int where 1 <= it <= 5
-type FewRounds = Int where 0 <= it <= 8
-
-// A grid that's quick to make, and one of its patches, which may be millions of cells away.
-data Sample { seed: Int, patch_radius: SmallRadius, rounds: FewRounds, q: i16, r: i16 }
-
-fn Sample.grid(self) -> Grid {
-  Grid(@seed, Options { patch_radius: @patch_radius, rounds: @rounds })
-}
-
-fn Sample.patch(self) -> PatchId { PatchId { q: 1000 * Int(@q), r: 1000 * Int(@r) } }
 
 // The inside angle at each corner, in degrees. It's negative where a cell is concave.
 fn angles(cell: Cell) -> List<F64> {
@@ -32,27 +20,27 @@ fn crookedness(cells: [Cell]) -> F64 {
 }
 
 test "every cell of a patch is convex, belongs to it, and is the same when asked for alone" (
-  sample: Sample,
+  scene: SmallScene,
 ) {
-  var grid = sample.grid(), other = sample.grid()
-  for cell in reverse grid.patch(sample.patch()) {
+  var grid = scene.grid(), other = scene.grid()
+  for cell in reverse grid.patch(scene.patch()) {
     expect angles(cell).all(angle => 0.0 < angle < 180.0)
-    expect grid.patch_of(cell.id) == sample.patch()
+    expect grid.patch_of(cell.id) == scene.patch()
     expect other.cell(cell.id) == cell
   }
 }
 
 test "patches that are made apart agree on every corner of their border" (
-  sample: Sample,
+  scene: SmallScene,
   direction: Direction,
 ) {
-  var first = sample.grid(), second = sample.grid()
+  var first = scene.grid(), second = scene.grid()
   var ours = Map<CornerId, Point>(), border = Set<CornerId>()
-  for cell in first.patch(sample.patch()) {
+  for cell in first.patch(scene.patch()) {
     for at, corner in cell.corners { ours[corner] = cell.quad.corners[at] }
   }
 
-  for cell in second.patch(sample.patch().neighbors()[Int(direction)]) {
+  for cell in second.patch(scene.patch().neighbors()[Int(direction)]) {
     for at, corner in cell.corners {
       point = ours.get(corner) else continue
       expect point == cell.quad.corners[at]
@@ -60,7 +48,7 @@ test "patches that are made apart agree on every corner of their border" (
     }
   }
 
-  expect border.size == 2 * sample.patch_radius + 1
+  expect border.size == 2 * scene.patch_radius + 1
 }
 
 // slow/most_rounds.stet tries the most that are allowed.
@@ -90,7 +78,6 @@ test "a few cells that are far apart all stay familiar" {
 
 type Call = cell_at(i8) | cell(i8) | patch(i8) | window(i8) | pieces(i8)
 type Calls = List<Call> where it.size <= 12
-type VeryFewRounds = Int where 0 <= it <= 3
 type SmallLimit = Int where 0 <= it <= 1500
 
 fn Grid.run(edit self, call: Call) {
@@ -104,21 +91,20 @@ fn Grid.run(edit self, call: Call) {
 }
 
 test "a grid keeps its finished corners while they're within the limit, and never hoards" (
-  seed: Int,
-  rounds: VeryFewRounds,
+  scene: QuickScene,
   cache_limit: SmallLimit,
   pixels_per_unit: PixelsPerUnit?,
   calls: Calls,
 ) {
-  options = Options { patch_radius: 1, rounds, cache_limit, pixels_per_unit }
-  var grid = Grid(seed, options), largest_call = 0
+  options = Options { patch_radius: 1, rounds: scene.rounds, cache_limit, pixels_per_unit }
+  var grid = Grid(scene.seed, options), largest_call = 0
   for call in calls {
     last_round = grid.recipe().last_round()
     finished = grid.known_after(last_round)
     grid.run(call)
     if finished.size <= cache_limit { expect grid.known_after(last_round).has_all(finished) }
 
-    var fresh = Grid(seed, options)
+    var fresh = Grid(scene.seed, options)
     fresh.run(call)
     largest_call = max(largest_call, fresh.known_after(0).size)
     expect grid.known_after(0).size <= 2 * (cache_limit + largest_call)
@@ -213,10 +199,13 @@ test "the proofs about artwork cover the farthest cells" {
   }
 }
 
-test "a cell has four different neighbors, and artwork meets theirs" (sample: Sample, along: u8) {
-  var grid = sample.grid()
+test "a cell has four different neighbors, and artwork meets theirs" (
+  scene: SmallScene,
+  along: u8,
+) {
+  var grid = scene.grid()
   share = F64(along) / 256.0
-  for cell in grid.patch(sample.patch()) {
+  for cell in grid.patch(scene.patch()) {
     expect Set.of(grid.neighbors(cell.id)).size == 4
     for index, neighbor in grid.neighbors(cell.id) {
       beyond = grid.across(cell.id.side(index))
@@ -275,9 +264,12 @@ fn ends(edit grid: Grid, side: Side) -> Set<CornerId> {
   Set.of([corners[side.index], corners[(side.index + 1) % 4]])
 }
 
-test "a row's exits don't touch, and it can be followed back" (sample: Sample, index: SideIndex) {
-  var grid = sample.grid()
-  start = grid.patch(sample.patch())[0].id.side(index)
+test "a row's exits don't touch, and it can be followed back" (
+  scene: SmallScene,
+  index: SideIndex,
+) {
+  var grid = scene.grid()
+  start = grid.patch(scene.patch())[0].id.side(index)
   row = grid.row(start, 30)
   expect row.exits[0] == start and Set.of(row.exits).size == row.exits.size
   for at in 1..row.exits.size {
@@ -310,10 +302,10 @@ test "a row is refused only if a cell that it would list is out of range" {
   expect grid.row(outward, 4) fails :out_of_range
 }
 
-test "a point of a cell's artwork is found in that cell" (sample: Sample, x: u8, y: u8) {
-  var grid = sample.grid()
+test "a point of a cell's artwork is found in that cell" (scene: SmallScene, x: u8, y: u8) {
+  var grid = scene.grid()
   art = vec2(F64(x) + 1.0, F64(y) + 1.0) / 257.0
-  for cell in grid.patch(sample.patch()) {
+  for cell in grid.patch(scene.patch()) {
     point = cell.quad.bend(art)
     expect grid.cell_at(point) == cell
     expect cell.quad.unbend(point) is some(back) and (back - art).length() < 1e-5

@@ -1,7 +1,7 @@
 // Where the points that a lookup gives a cell are in its artwork.
 import quadgrid { CellId, Grid, Options, Point, Quad }
 import vectors { vec2 }
-import ./helpers { Scene, tick }
+import ./helpers { QuickScene, tick }
 
 fn is_in_square(art: Point) -> Bool { 0.0 <= art.x <= 1.0 and 0.0 <= art.y <= 1.0 }
 
@@ -48,7 +48,7 @@ fn expect_in_artwork(quad: Quad, point: Point) {
 }
 
 test "any point that a lookup puts in a cell unbends into its unit square, however it's turned" (
-  scene: Scene,
+  scene: QuickScene,
   along: u8,
 ) {
   var grid = scene.grid()
@@ -79,7 +79,10 @@ fn heights_over_sides(quad: Quad, point: Point) -> List<F64> {
   })
 }
 
-test "a point over 0.00001 units outside a cell is outside its artwork" (scene: Scene, along: u8) {
+test "a point over 0.00001 units outside a cell is outside its artwork" (
+  scene: QuickScene,
+  along: u8,
+) {
   var grid = scene.grid()
   quad = grid.cell_at(scene.middle()).quad
   for turns in 0..4 {

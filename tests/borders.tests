@@ -1,7 +1,7 @@
 import quadgrid { Cell, CellId, CornerId, Grid, Loop, PatchId, Piece, Point, Side }
 import random
 import vectors { vec2 }
-import ./helpers { Scene, block_around, h, ids_of }
+import ./helpers { QuickScene, block_around, h, ids_of }
 
 // Each piece's number of cells, and the numbers of sides in its loops, with the outer one first.
 fn summary(pieces: [Piece]) -> Text {
@@ -164,7 +164,7 @@ fn expect_true_pieces(edit grid: Grid, cells: [Cell]) {
 }
 
 test "any cells have true borders, whatever their order and the calls before" (
-  scene: Scene,
+  scene: QuickScene,
   share: u8,
 ) {
   var grid = scene.grid(), fresh = scene.grid(), rng = random.new(scene.seed)

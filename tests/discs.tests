@@ -1,6 +1,6 @@
 import quadgrid { Grid }
 import vectors { vec2 }
-import ./helpers { Pick, Scene, h, ids_of, tick, ticks }
+import ./helpers { Pick, QuickScene, h, ids_of, tick, ticks }
 
 test "a disc has the cells whose centers are in it, if they're all allowed" {
   var grid = Grid(7)
@@ -33,7 +33,7 @@ test "a disc that's out of range, or isn't finite, is refused" {
   expect grid.disc(vec2(middle, 0.0), radius, 2000) fails :out_of_range
 }
 
-test "a disc has the cells that a plain search finds" (scene: Scene, pick: Pick, length: u8) {
+test "a disc has the cells that a plain search finds" (scene: QuickScene, pick: Pick, length: u8) {
   var grid = scene.grid()
   middle = scene.point(edit grid, pick)
   nearby = scene.cells(edit grid)
@@ -52,7 +52,7 @@ test "a disc has the cells that a plain search finds" (scene: Scene, pick: Pick,
   }
 }
 
-test "a center that's exactly on the edge is in the disc, however far out" (scene: Scene) {
+test "a center that's exactly on the edge is in the disc, however far out" (scene: QuickScene) {
   var grid = scene.grid()
   cell = grid.cell_at(scene.middle())
   middle = (cell.quad.center() / tick).map(F64.round) * tick + vec2(0.75, -1.0)

@@ -1,13 +1,14 @@
-// What the tests of areas and borders share.
-import quadgrid { Cell, CellId, Grid, Options, PixelsPerUnit, Point }
+// What the tests share: one way to draw a grid and a place in it, and a few plain measures.
+import quadgrid { Cell, CellId, Grid, Options, PatchId, PixelsPerUnit, Point }
 import vectors { vec2 }
 
 // The cell that the cases call H, in the grid with seed 7.
 pub const h = CellId { q: 0, r: 0, direction: :east }
 pub const tick = 1.0 / 1_048_576.0
 
-pub type Radius = Int where 1 <= it <= 6
-pub type FewRounds = Int where 0 <= it <= 3
+// These go past the defaults.
+type SmallRadius = Int where 1 <= it <= 12
+type FewRounds = Int where 0 <= it <= 8
 
 // Coarse pixels give the most ties, and the coarsest refuse some nudges.
 pub table Pixels | per_unit: PixelsPerUnit {
@@ -17,15 +18,20 @@ pub table Pixels | per_unit: PixelsPerUnit {
   finest         | 1024
 }
 
-// A grid that's quick to make, and a place up to 1.4 billion units along each axis.
+// A grid, and a place up to 1.4 billion units along each axis, which is in range.
 pub data Scene {
   seed: Int,
-  patch_radius: Radius,
+  patch_radius: SmallRadius,
   rounds: FewRounds,
   pixels: Pixels? = none,
   x: i32,
   y: i32,
 }
+
+// A whole patch costs the square of its radius, and new ground costs the cube of the rounds. So a
+// test that makes a lot of either draws one of these.
+pub type SmallScene = Scene where it.patch_radius <= 5
+pub type QuickScene = Scene where it.patch_radius <= 6 and it.rounds <= 3
 
 pub fn Scene.grid(self) -> Grid {
   Grid(@seed, Options {
@@ -35,7 +41,15 @@ pub fn Scene.grid(self) -> Grid {
   })
 }
 
+pub fn Scene.grid_with(self, pixels: Pixels?) -> Grid { Scene { ..self, pixels }.grid() }
+
 pub fn Scene.middle(self) -> Point { vec2(F64(@x), F64(@y)) * 0.65 }
+
+// The patch at a scene's middle. Finding it takes another grid, so that the test's own stays new.
+pub fn Scene.patch(self) -> PatchId {
+  var grid = Scene { ..self, rounds: 0, pixels: none }.grid()
+  grid.patch_of(grid.cell_at(@middle()).id)
+}
 
 // The cells in range whose vertices are within some steps of a cell's, in a patch's order.
 pub fn block_around(edit grid: Grid, middle: CellId, steps: Int) -> List<Cell> {

@@ -1,7 +1,7 @@
 // Grids whose corners are on whole pixels.
 import quadgrid { Cell, CellId, CornerId, Grid, Options, PixelsPerUnit, Point, Rounds, Site }
 import vectors { vec2 }
-import ./helpers { Pixels, Scene, block_around, h, ids_of }
+import ./helpers { Pixels, QuickScene, block_around, h, ids_of }
 
 const west_of_h = CellId { q: 0, r: 0, direction: :north_west }
 const east_of_h = CellId { q: 1, r: 0, direction: :north_west }
@@ -102,8 +102,8 @@ test "pixels per unit are a power of two from 2 to 1,024" {
     == List.filled_by(10, at => 2 << at)
 }
 
-test "pixels change no id, neighbor, row or patch" (scene: Scene, pixels: Pixels) {
-  var grid = Scene { ..scene, pixels }.grid(), plain = Scene { ..scene, pixels: none }.grid()
+test "pixels change no id, neighbor, row or patch" (scene: QuickScene, pixels: Pixels) {
+  var grid = scene.grid_with(pixels), plain = scene.grid_with(none)
   middle = plain.cell_at(scene.middle()).id
   patch = plain.patch_of(middle)
   expect grid.patch(patch).map(cell => (cell.id, cell.corners))
@@ -151,10 +151,10 @@ fn rounded_in_turn(cells: [Cell], pixels_per_unit: PixelsPerUnit) -> Map<CornerI
 }
 
 test "corners are where a plain rounding of the finished grid puts them" (
-  scene: Scene,
+  scene: QuickScene,
   pixels: Pixels,
 ) {
-  var grid = Scene { ..scene, pixels }.grid(), plain = Scene { ..scene, pixels: none }.grid()
+  var grid = scene.grid_with(pixels), plain = scene.grid_with(none)
   middle = plain.cell_at(scene.middle()).id
   expected = rounded_in_turn(block_around(edit plain, middle, 5), pixels.per_unit)
   for cell in block_around(edit grid, middle, 1) {

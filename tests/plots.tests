@@ -1,6 +1,6 @@
 import quadgrid { Cell, Grid, Point }
 import vectors { vec2 }
-import ./helpers { Pick, Scene, h, ids_of, tick, ticks }
+import ./helpers { Pick, QuickScene, Scene, h, ids_of, tick, ticks }
 
 const south_west = vec2(0.0, 0.0)
 const south_east = vec2(10.0, 0.0)
@@ -90,7 +90,7 @@ fn is_inside(cell: Cell, points: [Point]) -> Bool {
 
 type Picks = List<Pick> where it.size <= 12
 
-test "a plot has the cells that a plain search finds" (scene: Scene, picks: Picks) {
+test "a plot has the cells that a plain search finds" (scene: QuickScene, picks: Picks) {
   var grid = scene.grid()
   points = picks.map(pick => scene.point(edit grid, pick))
   expected = scene.cells(edit grid).filter(cell => is_inside(cell, points))
@@ -98,7 +98,7 @@ test "a plot has the cells that a plain search finds" (scene: Scene, picks: Pick
   expect grid.plot(points.reversed(), 2000) == expected
 }
 
-test "so does a narrow slanting plot, whose cells don't touch" (scene: Scene, width: u8) {
+test "so does a narrow slanting plot, whose cells don't touch" (scene: QuickScene, width: u8) {
   var grid = scene.grid()
   (along, across) = (vec2(5.0, each(-4.0, 3.0)), vec2(0.0, F64(width) / 1000.0))
   points = [-along, along, along + across, across - along].map(way => scene.middle() + way)
@@ -118,7 +118,7 @@ test "so does a star with hundreds of points" {
 }
 
 test "a plot that's cut in two gives each of its cells to one part" (
-  scene: Scene,
+  scene: QuickScene,
   one_way: Picks,
   other_way: Picks,
   ends: (Pick, Pick),

@@ -1,19 +1,7 @@
 // Every point is in exactly one cell. This uses only the public calls, and a geometry of its own.
 import quadgrid { Cell, CellId, Grid, Options, Point }
 import vectors { vec2 }
-import ./helpers { Pixels }
-
-type Radius = Int where 1 <= it <= 12
-type FewRounds = Int where 0 <= it <= 8
-
-// A place up to 1.4 billion units along each axis, which is in range.
-data Place { x: i32, y: i32 }
-
-fn Place.point(self) -> Point { vec2(F64(@x), F64(@y)) * 0.65 }
-
-fn ticks(distance: F64) -> i128 {
-  i128((distance * 1_048_576.0).round().to_int() else panic("it's in range"))
-}
+import ./helpers { Pixels, Scene, tick, ticks }
 
 // Whether a cell has a point strictly inside it, once that's moved a hair to the east and a far
 // smaller one to the north.
@@ -51,7 +39,7 @@ fn hard_points(cell: Cell) -> List<Point> {
     for share in [0.0, 0.5] {
       point = cell.quad.turned(side).bend(vec2(share, 0.0))
       for at in 0..9 {
-        points.push(point + vec2(F64(at % 3 - 1), F64(at / 3 - 1)) / 1_048_576.0)
+        points.push(point + vec2(F64(at % 3 - 1), F64(at / 3 - 1)) * tick)
       }
     }
   }
@@ -67,30 +55,12 @@ fn expect_one_owner_near(edit grid: Grid, place: Point) {
   }
 }
 
-test "one cell has each point, and cell_at finds it" (
-  seed: Int,
-  patch_radius: Radius,
-  rounds: FewRounds,
-  place: Place,
-) {
-  var grid = Grid(seed, Options { patch_radius, rounds })
-  expect_one_owner_near(edit grid, place.point())
-}
-
-test "the same holds with the default options" (seed: Int, place: Place) {
-  var grid = Grid(seed)
-  expect_one_owner_near(edit grid, place.point())
-}
-
-test "the same holds with corners on pixels" (
-  seed: Int,
-  patch_radius: Radius,
-  rounds: FewRounds,
+test "one cell has each point, and cell_at finds it, with pixels, without them and by default" (
+  scene: Scene,
   pixels: Pixels,
-  place: Place,
 ) {
-  var grid = Grid(seed, Options { patch_radius, rounds, pixels_per_unit: pixels.per_unit })
-  expect_one_owner_near(edit grid, place.point())
+  var grids = [scene.grid_with(pixels), scene.grid_with(none), Grid(scene.seed)]
+  for edit grid in grids { expect_one_owner_near(edit grid, scene.middle()) }
 }
 
 test "the same holds after many rounds, when corners have drifted furthest" {

@@ -1,7 +1,7 @@
 // Areas that are too large, or nearly so.
 import quadgrid { Grid, Options }
 import vectors { vec2 }
-import ./helpers { Scene }
+import ./helpers { QuickScene }
 
 test "a huge area is too large, even if more cells are allowed than could ever be listed" {
   var grid = Grid(7, Options { patch_radius: each(1, 4, 1 << 29) })
@@ -43,7 +43,7 @@ test "an area that's large enough to be sized up first is still given if it just
 }
 
 // So a window that's refused for its length would have had too many cells anyway.
-test "a line has more than one cell for each 4 units" (scene: Scene, is_level: Bool) {
+test "a line has more than one cell for each 4 units" (scene: QuickScene, is_level: Bool) {
   var grid = scene.grid()
   end = scene.middle() + if is_level { vec2(40.0, 0.0) } else { vec2(0.0, 40.0) }
   expect grid.window(scene.middle(), end, 100).size > 10

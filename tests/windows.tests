@@ -1,6 +1,6 @@
 import quadgrid { Cell, Grid, Options, Point }
 import vectors { vec2 }
-import ./helpers { Pick, Scene, h, ids_of, tick, ticks }
+import ./helpers { Pick, QuickScene, h, ids_of, tick, ticks }
 
 test "a view has the same cells from either pair of corners, if they're all allowed" {
   var grid = Grid(7)
@@ -75,7 +75,11 @@ fn height(line: (i128, i128, i128), point: Fraction) -> i128 {
   line.0 * point.x + line.1 * point.y + line.2 * point.over
 }
 
-test "a window has the cells that a plain search finds" (scene: Scene, one: Pick, other: Pick) {
+test "a window has the cells that a plain search finds" (
+  scene: QuickScene,
+  one: Pick,
+  other: Pick,
+) {
   var grid = scene.grid()
   (a, b) = (scene.point(edit grid, one), scene.point(edit grid, other))
   nearby = scene.cells(edit grid)
@@ -86,7 +90,11 @@ test "a window has the cells that a plain search finds" (scene: Scene, one: Pick
   }
 }
 
-test "the cell under any point of a window is among its cells" (scene: Scene, a: Pick, b: Pick) {
+test "the cell under any point of a window is among its cells" (
+  scene: QuickScene,
+  a: Pick,
+  b: Pick,
+) {
   var grid = scene.grid()
   (from, to) = (scene.point(edit grid, a), scene.point(edit grid, b))
   cells = Set.of(ids_of(grid.window(from, to, 2000)))
