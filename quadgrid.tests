@@ -1,5 +1,6 @@
 import vectors { vec2 }
-import ./tests/helpers { QuickScene, SmallScene }
+import ./tests/helpers { QuickScene, SmallScene, ends }
+import ./tests/unit_square { is_in_unit_square }
 
 const origin = PatchId { q: 0, r: 0 }
 
@@ -259,11 +260,6 @@ test "a step out of range is refused" {
   expect grid.across(rim.side(1)) fails :out_of_range
 }
 
-fn ends(edit grid: Grid, side: Side) -> Set<CornerId> {
-  corners = grid.cell(side.cell).corners
-  Set.of([corners[side.index], corners[(side.index + 1) % 4]])
-}
-
 test "a row's exits don't touch, and it can be followed back" (
   scene: SmallScene,
   index: SideIndex,
@@ -273,7 +269,10 @@ test "a row's exits don't touch, and it can be followed back" (
   row = grid.row(start, 30)
   expect row.exits[0] == start and Set.of(row.exits).size == row.exits.size
   for at in 1..row.exits.size {
-    expect not ends(edit grid, row.exits[at - 1]).has_any(ends(edit grid, row.exits[at]))
+    (entry, exit) = (row.exits[at - 1], row.exits[at])
+    (a, b) = ends(grid.cell(entry.cell), entry.index)
+    (c, d) = ends(grid.cell(exit.cell), exit.index)
+    expect not Set.of([a, b]).has_any(Set.of([c, d]))
   }
 
   back = grid.row(row.exits[row.exits.size - 1].opposite(), row.exits.size)
@@ -342,8 +341,7 @@ test "a point on a line goes to the east, or else to the north" {
 test "points are found two billion units out, and refused well beyond that" {
   var grid = Grid(4)
   point = vec2(each(-2e9, 0.0, 2e9), each(-2e9, 0.0, 2e9)).normalize_or_zero() * 2e9
-  expect grid.cell_at(point).quad.unbend(point) is some(art)
-    and (art - 0.5).max_abs_component() <= 0.5
+  expect grid.cell_at(point).quad.unbend(point) is some(art) and is_in_unit_square(art)
   far = each(-3e9, 8e9, 1e300, F64.infinity(), 0.0 / 0.0)
   expect grid.cell_at(vec2(far, 0.0)) fails :out_of_range
   expect grid.cell_at(vec2(0.0, far)) fails :out_of_range

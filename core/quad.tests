@@ -1,3 +1,5 @@
+import ../tests/unit_square { is_in_unit_square }
+
 const square = Quad { corners: [vec2(1.0, 1.0), vec2(3.0, 1.0), vec2(3.0, 3.0), vec2(1.0, 3.0)] }
 const kite = Quad { corners: [vec2(0.0, 0.0), vec2(1.0, 0.0), vec2(3.0, 3.0), vec2(0.0, 1.0)] }
 const wedge = Quad { corners: [vec2(0.1, 0.3), vec2(5.3, 0.3), vec2(2.9, 1.7), vec2(2.6, 1.7)] }
@@ -42,7 +44,7 @@ test "no distant point is in the artwork" (exponent: Exponent, east: i8, north: 
       quad = shape.turned(turns)
       point = quad.corners[0] + way * F64(10.0).powi(exponent)
       art = quad.unbend(point) else continue
-      expect (art - 0.5).max_abs_component() > 0.5
+      expect art.is_finite() and not is_in_unit_square(art)
     }
   }
 }

@@ -1,6 +1,7 @@
 import codec
 import sha256
 import system { Env, FakeEnv, FakeLog, FakeStdout, Log, Stdout }
+import ../tests/unit_square { is_in_unit_square }
 
 with Env = FakeEnv.new(), Log = FakeLog.new(), Stdout, Console = FakeStdout.new()
 
@@ -42,7 +43,7 @@ fn covers(shapes: [Quad], point: Point) -> Bool {
   shapes.any(shape => {
     (shape.corners[0] - point).length() < 3.0
       and shape.unbend(point) is some(art)
-      and (art - 0.5).max_abs_component() <= 0.501
+      and is_in_unit_square(art, margin: 0.001)
   })
 }
 

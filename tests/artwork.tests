@@ -1,9 +1,8 @@
 // Where the points that a lookup gives a cell are in its artwork.
 import quadgrid { CellId, Grid, Options, Point, Quad }
 import vectors { vec2 }
-import ./helpers { QuickScene, tick }
-
-fn is_in_square(art: Point) -> Bool { 0.0 <= art.x <= 1.0 and 0.0 <= art.y <= 1.0 }
+import ./helpers { QuickScene, nearest_tick, tick }
+import ./unit_square { is_in_unit_square }
 
 test "a point on a cell's side, or one that's rounded onto it, is on the artwork's edge" {
   var grid = Grid(7, Options { pixels_per_unit: 16 })
@@ -16,7 +15,7 @@ test "a point on a cell's side, or one that's rounded onto it, is on the artwork
   cell = grid.cell_at(point)
   expect cell.id == id
   art = cell.quad.unbend(point) else panic("it's in the cell")
-  expect is_in_square(art) and (art - expected).length() <= 1e-6
+  expect is_in_unit_square(art) and (art - expected).length() <= 1e-6
 }
 
 test "a point that's just in the next cell is outside the artwork" {
@@ -42,7 +41,7 @@ fn expect_in_artwork(quad: Quad, point: Point) {
   for turns in 0..4 {
     tile = quad.turned(turns)
     art = tile.unbend(point) else panic("it's in the cell")
-    expect is_in_square(art)
+    expect is_in_unit_square(art)
     expect (tile.bend(art) - point).length() < 2.0 * tick
   }
 }
@@ -63,7 +62,7 @@ test "that holds at a corner that's all but straight, and at a very sharp one" (
   for last in [c / 2.0 - vec2(tick, 0.0), vec2(-1000.0 * tick, 1000.0 * tick), vec2(-40.0, -9.0)] {
     quad = Quad { corners: [a, b, c, last] }
     for point in around_outline(quad, along) {
-      rounded = (point / tick).map(F64.round) * tick
+      rounded = nearest_tick(point)
       if heights_over_sides(quad, rounded).all(height => height >= 0.0) {
         expect_in_artwork(quad, point)
       }
@@ -93,7 +92,7 @@ test "a point over 0.00001 units outside a cell is outside its artwork" (
         point = tile.bend(vec2(share, 0.0)) + outward * gap
         if heights_over_sides(quad, point).all(height => height >= -0.00001) { continue }
         for art in [0, 1, 2, 3].filter_map(more => quad.turned(more).unbend(point)) {
-          expect not is_in_square(art)
+          expect not is_in_unit_square(art)
         }
       }
     }

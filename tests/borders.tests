@@ -1,7 +1,7 @@
 import quadgrid { Cell, CellId, CornerId, Grid, Loop, PatchId, Piece, Point, Side }
 import random
 import vectors { vec2 }
-import ./helpers { QuickScene, block_around, h, ids_of }
+import ./helpers { QuickScene, block_around, ends, ids_of, known_cell }
 
 // Each piece's number of cells, and the numbers of sides in its loops, with the outer one first.
 fn summary(pieces: [Piece]) -> Text {
@@ -30,7 +30,7 @@ test "a ring has a hole, and an island in it is its own piece" {
   inner = ids_of(grid.disc(vec2(0.0, 0.0), 3.0, 2000))
   ring = ids_of(grid.disc(vec2(0.0, 0.0), 6.0, 2000)).filter(id => not inner.has(id))
   expect summary(grid.pieces(ring)) == "85 in [42, 20]"
-  expect summary(grid.pieces(ring + [h])) == "85 in [42, 20], 1 in [4]"
+  expect summary(grid.pieces(ring + [known_cell])) == "85 in [42, 20], 1 in [4]"
 }
 
 test "a plot may be in several pieces" {
@@ -43,7 +43,7 @@ test "a plot may be in several pieces" {
 
 test "cells don't join by a corner, but a ring that closes at one has a hole" {
   var grid = Grid(7)
-  apart = grid.pieces(grid.neighbors(h))
+  apart = grid.pieces(grid.neighbors(known_cell))
   expect summary(apart) == "2 in [6], 1 in [4], 1 in [4]"
   expect apart.flat_map(piece => piece.cells) == [
     CellId { q: 0, r: 0, direction: :north_west },
@@ -56,10 +56,10 @@ test "cells don't join by a corner, but a ring that closes at one has a hole" {
     CellId { q: -1, r: 1, direction: :south_west },
     CellId { q: 1, r: 0, direction: :west },
   ]
-  six.extend(grid.neighbors(h))
+  six.extend(grid.neighbors(known_cell))
   ring = grid.pieces(six)
   expect summary(ring) == "6 in [10, 4]"
-  corner = grid.cell(h).quad.corners[2]
+  corner = grid.cell(known_cell).quad.corners[2]
   expect loops_of(ring[0]).all(each => each.points.has(corner))
   expect grid.pieces(six.reversed().flat_map(id => [id, id])) == ring
 }
@@ -74,8 +74,12 @@ test "no ids give no pieces, and one that the grid lacks is refused" {
   }
 
   expect grid.pieces([]) == []
-  expect grid.pieces([h, missing]) fails :no_such_cell(CellId { direction: :north_east, .. })
-  expect grid.pieces([h, beyond]) fails :out_of_range
+  expect grid.pieces([known_cell, missing]) fails :no_such_cell(CellId {
+    direction: :north_east,
+    ..,
+  })
+
+  expect grid.pieces([known_cell, beyond]) fails :out_of_range
   expect grid.pieces(each([missing, beyond], [beyond, missing])) fails :no_such_cell(_)
 }
 
@@ -96,10 +100,6 @@ fn some_of(cells: [Cell], seed: Int, share: F64) -> List<Cell> {
   }
 
   chosen
-}
-
-fn ends(cell: Cell, index: Int) -> (CornerId, CornerId) {
-  (cell.corners[index], cell.corners[(index + 1) % 4])
 }
 
 fn signed_area(points: [Point]) -> F64 {
@@ -181,7 +181,7 @@ test "any cells have true borders, whatever their order and the calls before" (
 
 test "three holes may meet at one corner" {
   var grid = Grid(7)
-  nearby = block_around(edit grid, h, 8)
+  nearby = block_around(edit grid, known_cell, 8)
   hub = nearby.filter(cell => grid.cells_around(cell.corners[0]).size == 6)[0].corners[0]
   ring = grid.cells_around(hub)
   block = block_around(edit grid, ring[0], 2)

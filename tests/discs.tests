@@ -1,6 +1,6 @@
 import quadgrid { Grid }
 import vectors { vec2 }
-import ./helpers { Pick, QuickScene, h, ids_of, tick, ticks }
+import ./helpers { Pick, QuickScene, ids_of, known_cell, nearest_tick, tick, ticks }
 
 test "a disc has the cells whose centers are in it, if they're all allowed" {
   var grid = Grid(7)
@@ -11,8 +11,8 @@ test "a disc has the cells whose centers are in it, if they're all allowed" {
 
 test "a radius that rounds to 0 gets the cell with that center, and a negative one gets none" {
   var grid = Grid(7)
-  center = grid.cell(h).quad.center()
-  expect ids_of(grid.disc(center, each(0.0, 0.4 * tick, -0.4 * tick), 2000)) == [h]
+  center = grid.cell(known_cell).quad.center()
+  expect ids_of(grid.disc(center, each(0.0, 0.4 * tick, -0.4 * tick), 2000)) == [known_cell]
   expect grid.disc(center, each(-tick, -1.0, -1e300), 0) == []
 }
 
@@ -55,7 +55,7 @@ test "a disc has the cells that a plain search finds" (scene: QuickScene, pick: 
 test "a center that's exactly on the edge is in the disc, however far out" (scene: QuickScene) {
   var grid = scene.grid()
   cell = grid.cell_at(scene.middle())
-  middle = (cell.quad.center() / tick).map(F64.round) * tick + vec2(0.75, -1.0)
+  middle = nearest_tick(cell.quad.center()) + vec2(0.75, -1.0)
   expect grid.disc(middle, 1.25, 2000).has(cell)
   expect not grid.disc(middle, 1.25 - tick, 2000).has(cell)
 }

@@ -1,9 +1,11 @@
 // What the tests share: one way to draw a grid and a place in it, and a few plain measures.
-import quadgrid { Cell, CellId, Grid, Options, PatchId, PixelsPerUnit, Point }
+import quadgrid { Cell, CellId, CornerId, Grid, Options, PatchId, PixelsPerUnit, Point }
 import vectors { vec2 }
 
-// The cell that the cases call H, in the grid with seed 7.
-pub const h = CellId { q: 0, r: 0, direction: :east }
+// A cell beside the origin in the grid with seed 7, for tests that give exact answers.
+pub const known_cell = CellId { q: 0, r: 0, direction: :east }
+
+// The grid rounds each point to a whole number of these.
 pub const tick = 1.0 / 1_048_576.0
 
 // These go past the defaults.
@@ -89,4 +91,11 @@ pub fn ticks(distance: F64) -> i128 {
   i128((distance / tick).round().to_int() else panic("it's in range"))
 }
 
+pub fn nearest_tick(point: Point) -> Point { (point / tick).map(F64.round) * tick }
+
 pub fn ids_of(cells: [Cell]) -> List<CellId> { cells.map(cell => cell.id) }
+
+// The corners where one of a cell's sides starts and ends.
+pub fn ends(cell: Cell, index: Int) -> (CornerId, CornerId) {
+  (cell.corners[index], cell.corners[(index + 1) % 4])
+}

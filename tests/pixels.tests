@@ -1,18 +1,18 @@
 // Grids whose corners are on whole pixels.
 import quadgrid { Cell, CellId, CornerId, Grid, Options, PixelsPerUnit, Point, Rounds, Site }
 import vectors { vec2 }
-import ./helpers { Pixels, QuickScene, block_around, h, ids_of }
+import ./helpers { Pixels, QuickScene, block_around, ids_of, known_cell }
 
-const west_of_h = CellId { q: 0, r: 0, direction: :north_west }
-const east_of_h = CellId { q: 1, r: 0, direction: :north_west }
+const west_of_known = CellId { q: 0, r: 0, direction: :north_west }
+const east_of_known = CellId { q: 1, r: 0, direction: :north_west }
 
 fn grid_with(pixels_per_unit: PixelsPerUnit?, rounds: Rounds = 6) -> Grid {
   Grid(7, Options { rounds, pixels_per_unit })
 }
 
-fn corners_of_h(pixels_per_unit: PixelsPerUnit?, rounds: Rounds = 6) -> List<Point> {
+fn corners_of_known(pixels_per_unit: PixelsPerUnit?, rounds: Rounds = 6) -> List<Point> {
   var grid = grid_with(pixels_per_unit, rounds)
-  copy grid.cell(h).quad.corners[..]
+  copy grid.cell(known_cell).quad.corners[..]
 }
 
 // Points that are given in pixels.
@@ -21,31 +21,34 @@ fn in_units(pixels: [(Int, Int)], pixels_per_unit: PixelsPerUnit) -> List<Point>
 }
 
 test "corners are on whole pixels, and still given in units" {
-  expect corners_of_h(16)
+  expect corners_of_known(16)
     == [vec2(-0.0625, 0.125), vec2(0.75, 0.125), vec2(0.5, 1.0), vec2(-0.375, 0.9375)]
-  expect corners_of_h(16) == in_units([(-1, 2), (12, 2), (8, 16), (-6, 15)], 16)
-  expect corners_of_h(8) == in_units([(0, 1), (6, 1), (4, 8), (-3, 7)], 8)
-  expect corners_of_h(none)[0] == vec2(-0.04544353485107422, 0.15494823455810547)
+  expect corners_of_known(16) == in_units([(-1, 2), (12, 2), (8, 16), (-6, 15)], 16)
+  expect corners_of_known(8) == in_units([(0, 1), (6, 1), (4, 8), (-3, 7)], 8)
+  expect corners_of_known(none)[0] == vec2(-0.04544353485107422, 0.15494823455810547)
 }
 
 test "a lookup goes by the new corners" {
-  var grid = grid_with(16), plain = Grid(7), middles_in_h = 0
+  var grid = grid_with(16), plain = Grid(7), middles_in_known = 0
   (gained, lost) = (vec2(-0.09375, 0.21875), vec2(0.65625, 0.46875))
-  expect grid.cell_at(gained).id == h and plain.cell_at(gained).id == west_of_h
-  expect grid.cell_at(lost).id == east_of_h and plain.cell_at(lost).id == h
+  expect grid.cell_at(gained).id == known_cell and plain.cell_at(gained).id == west_of_known
+  expect grid.cell_at(lost).id == east_of_known and plain.cell_at(lost).id == known_cell
   for y in -16..32 {
     for x in -16..32 {
-      if grid.cell_at((vec2(F64(x), F64(y)) + 0.5) / 16.0).id == h { middles_in_h += 1 }
+      if grid.cell_at((vec2(F64(x), F64(y)) + 0.5) / 16.0).id == known_cell {
+        middles_in_known += 1
+      }
     }
   }
 
-  expect middles_in_h == 185
+  expect middles_in_known == 185
 }
 
 test "a point on a corner still goes to the east, or else to the north" {
   var grid = grid_with(16)
-  expect corners_of_h(16).map(corner => grid.cell_at(corner).id) == [h, east_of_h, east_of_h, h]
-  expect ids_of(grid.window(vec2(0.5, 1.0), vec2(0.5, 1.0), 2000)) == [east_of_h]
+  expect corners_of_known(16).map(corner => grid.cell_at(corner).id)
+    == [known_cell, east_of_known, east_of_known, known_cell]
+  expect ids_of(grid.window(vec2(0.5, 1.0), vec2(0.5, 1.0), 2000)) == [east_of_known]
 }
 
 test "windows and their borders go by the new corners" {
@@ -71,12 +74,12 @@ test "plots and discs go by the new centers, which aren't rounded to pixels" {
   expect Set.of(ids_of(lower + upper)) == Set.of(square)
 
   center = vec2(0.203125, 0.546875)
-  expect grid.cell(h).quad.center() == center
-  expect ids_of(grid.disc(center, 0.0, 2000)) == [h]
+  expect grid.cell(known_cell).quad.center() == center
+  expect ids_of(grid.disc(center, 0.0, 2000)) == [known_cell]
 }
 
 test "corners go to pixels even with no rounds, and from halfway they go east" {
-  expect corners_of_h(16, 0) == in_units([(0, 0), (18, 0), (9, 15), (-9, 15)], 16)
+  expect corners_of_known(16, 0) == in_units([(0, 0), (18, 0), (9, 15), (-9, 15)], 16)
 
   var grid = grid_with(1024, 0), plain = grid_with(none, 0)
   (id, from, to) = each(
@@ -166,7 +169,7 @@ test "corners are where a plain rounding of the finished grid puts them" (
 test "a corner stays off its pixel only where rounding would spoil a cell" {
   (rounds, pixels_per_unit) = (each(0, 1, 6), 2 << each(0..10))
   var grid = grid_with(pixels_per_unit, rounds), plain = grid_with(none, rounds), refused = 0
-  (ours, theirs) = (block_around(edit grid, h, 6), block_around(edit plain, h, 6))
+  (ours, theirs) = (block_around(edit grid, known_cell, 6), block_around(edit plain, known_cell, 6))
   expect ours.all(cell => is_convex(cell.quad.corners))
   before = places_in(theirs)
   for corner, point in places_in(ours) {

@@ -1,6 +1,6 @@
 import quadgrid { Cell, Grid, Point }
 import vectors { vec2 }
-import ./helpers { Pick, QuickScene, Scene, h, ids_of, tick, ticks }
+import ./helpers { Pick, QuickScene, Scene, ids_of, known_cell, tick, ticks }
 
 const south_west = vec2(0.0, 0.0)
 const south_east = vec2(10.0, 0.0)
@@ -35,10 +35,10 @@ test "a plot that's flat, or has fewer than three points, has no cells" {
 
 test "of four plots that meet at a center, the north-east one has that cell" {
   var grid = Grid(7)
-  center = grid.cell(h).quad.center()
+  center = grid.cell(known_cell).quad.center()
   (x, y) = (each(-3.0, 3.0), each(-3.0, 3.0))
   square = [center, center + vec2(x, 0.0), center + vec2(x, y), center + vec2(0.0, y)]
-  expect ids_of(grid.plot(square, 2000)).has(h) == (x > 0.0 and y > 0.0)
+  expect ids_of(grid.plot(square, 2000)).has(known_cell) == (x > 0.0 and y > 0.0)
 }
 
 test "a plot that's out of range, or isn't finite, is refused" {

@@ -2,6 +2,7 @@
 import quadgrid { Cell, CellId, Grid, Options, Point }
 import vectors { vec2 }
 import ./helpers { Pixels, Scene, tick, ticks }
+import ./unit_square { is_in_unit_square }
 
 // Whether a cell has a point strictly inside it, once that's moved a hair to the east and a far
 // smaller one to the north.
@@ -99,7 +100,7 @@ test "artwork reaches every point of a cell" (seed: Int, x: i16, y: i16) {
     point = vec2(F64(x), F64(y)) / 1024.0 + vec2(F64(at % 8), F64(at / 8)) * 0.375
     quad = grid.cell_at(point).quad
     art = quad.unbend(point) else panic("some point of the artwork lands there")
-    expect 0.0 <= art.x <= 1.0 and 0.0 <= art.y <= 1.0
+    expect is_in_unit_square(art)
     expect (quad.bend(art) - point).length() < 1e-12
   }
 }

@@ -1,6 +1,6 @@
 import quadgrid { Cell, Grid, Options, Point }
 import vectors { vec2 }
-import ./helpers { Pick, QuickScene, h, ids_of, tick, ticks }
+import ./helpers { Pick, QuickScene, ids_of, known_cell, tick, ticks }
 
 test "a view has the same cells from either pair of corners, if they're all allowed" {
   var grid = Grid(7)
@@ -21,8 +21,8 @@ test "a window may be a line or a point" {
   var grid = Grid(7)
   expect grid.window(vec2(-5.0, 0.5), vec2(5.0, 0.5), 2000).size == 15
   corner = vec2(-0.04544353485107422, 0.15494823455810547)
-  expect grid.cell(h).quad.corners[0] == corner
-  expect ids_of(grid.window(corner, corner, 2000)) == [h]
+  expect grid.cell(known_cell).quad.corners[0] == corner
+  expect ids_of(grid.window(corner, corner, 2000)) == [known_cell]
   expect grid.window(corner, corner, 0) fails :too_large
 }
 
