@@ -1,7 +1,7 @@
-// Where the points that a lookup gives a cell are in its artwork.
-import quadgrid { CellId, Grid, Options, Point, Quad }
+// Where the points of a grid's cells are in their artwork. core/quad.tests tries other shapes.
+import quadgrid { CellId, Direction, Grid, Options, Point, Quad }
 import vectors { vec2 }
-import ./helpers { QuickScene, nearest_tick, tick }
+import ./helpers { QuickScene, SmallScene, nearest_tick, tick }
 import ./unit_square { is_in_unit_square }
 
 test "a point on a cell's side, or one that's rounded onto it, is on the artwork's edge" {
@@ -96,5 +96,37 @@ test "a point over 0.00001 units outside a cell is outside its artwork" (
         }
       }
     }
+  }
+}
+
+test "a point of a cell's artwork is found in that cell" (scene: SmallScene, x: u8, y: u8) {
+  var grid = scene.grid()
+  art = vec2(F64(x) + 1.0, F64(y) + 1.0) / 257.0
+  for cell in grid.patch(scene.patch()) {
+    point = cell.quad.bend(art)
+    expect grid.cell_at(point) == cell
+    expect cell.quad.unbend(point) is some(back) and (back - art).length() < 1e-5
+  }
+}
+
+test "artwork reaches every point of a cell" (seed: Int, x: i16, y: i16) {
+  var grid = Grid(seed)
+  for at in 0..64 {
+    // These are whole ticks, so `cell_at` doesn't round them into another cell.
+    point = vec2(F64(x), F64(y)) / 1024.0 + vec2(F64(at % 8), F64(at / 8)) * 0.375
+    quad = grid.cell_at(point).quad
+    art = quad.unbend(point) else panic("some point of the artwork lands there")
+    expect is_in_unit_square(art)
+    expect (quad.bend(art) - point).length() < 1e-12
+  }
+}
+
+test "the proofs about artwork cover the farthest cells" {
+  var grid = Grid(1)
+  (q, r) = (each(-1 << 30, 1 << 30), each(-1 << 30, 1 << 30))
+  for direction in Direction.all {
+    id = CellId { q, r, direction }
+    if not grid.has(id) { continue }
+    expect grid.cell(id).quad.corners.all(point => point.max_abs_component() <= 4e9)
   }
 }

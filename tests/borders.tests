@@ -1,7 +1,7 @@
-import quadgrid { Cell, CellId, CornerId, Grid, Loop, PatchId, Piece, Point, Side }
+import quadgrid { Cell, CellId, CornerId, Grid, Loop, Piece, Point, Side }
 import random
 import vectors { vec2 }
-import ./helpers { QuickScene, block_around, ends, ids_of, known_cell }
+import ./helpers { QuickScene, block_around, ends, ids_of, known_cell, origin_patch }
 
 // Each piece's number of cells, and the numbers of sides in its loops, with the outer one first.
 fn summary(pieces: [Piece]) -> Text {
@@ -19,7 +19,7 @@ fn sizes(edit grid: Grid, cells: [Cell]) -> List<Int> {
 test "a view and a patch are each one piece with no hole" {
   var grid = Grid(7)
   view = grid.window(vec2(-20.0, -12.0), vec2(20.0, 12.0), 2000)
-  patch = grid.patch(PatchId { q: 0, r: 0 })
+  patch = grid.patch(origin_patch)
   expect summary(grid.pieces(ids_of(view))) == "1047 in [178]"
   expect summary(grid.pieces(ids_of(patch))) == "200 in [48]"
   expect grid.pieces(ids_of(patch))[0].cells == ids_of(patch)

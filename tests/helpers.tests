@@ -4,6 +4,7 @@ import vectors { vec2 }
 
 // A cell beside the origin in the grid with seed 7, for tests that give exact answers.
 pub const known_cell = CellId { q: 0, r: 0, direction: :east }
+pub const origin_patch = PatchId { q: 0, r: 0 }
 
 // The grid rounds each point to a whole number of these.
 pub const tick = 1.0 / 1_048_576.0
@@ -98,4 +99,14 @@ pub fn ids_of(cells: [Cell]) -> List<CellId> { cells.map(cell => cell.id) }
 // The corners where one of a cell's sides starts and ends.
 pub fn ends(cell: Cell, index: Int) -> (CornerId, CornerId) {
   (cell.corners[index], cell.corners[(index + 1) % 4])
+}
+
+// The inside angle at each corner, in degrees. It's negative where a cell is concave.
+pub fn angles(cell: Cell) -> List<F64> {
+  List.filled_by(4, at => {
+    [corner, next, _, previous] = cell.quad.turned(at).corners
+    (next - corner).cross(previous - corner)
+      .atan2((next - corner).dot(previous - corner))
+      .to_degrees()
+  })
 }

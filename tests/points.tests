@@ -1,7 +1,7 @@
 // Every point is in exactly one cell. This uses only the public calls, and a geometry of its own.
 import quadgrid { Cell, CellId, Grid, Options, Point }
 import vectors { vec2 }
-import ./helpers { Pixels, Scene, tick, ticks }
+import ./helpers { Pixels, Scene, origin_patch, tick, ticks }
 import ./unit_square { is_in_unit_square }
 
 // Whether a cell has a point strictly inside it, once that's moved a hair to the east and a far
@@ -93,14 +93,35 @@ test "at the rim, a point is refused only if no cell in range has it" {
   expect found > 20 and refused > 20
 }
 
-test "artwork reaches every point of a cell" (seed: Int, x: i16, y: i16) {
-  var grid = Grid(seed)
-  for at in 0..64 {
-    // These are whole ticks, so `cell_at` doesn't round them into another cell.
-    point = vec2(F64(x), F64(y)) / 1024.0 + vec2(F64(at % 8), F64(at / 8)) * 0.375
-    quad = grid.cell_at(point).quad
-    art = quad.unbend(point) else panic("some point of the artwork lands there")
-    expect is_in_unit_square(art)
-    expect (quad.bend(art) - point).length() < 1e-12
+test "exactly one cell has each point, even on a corner or a side" {
+  var grid = Grid(each(1, 2), Options { patch_radius: 2, rounds: each(0, 6) })
+  var cells = grid.patch(origin_patch), points = List<Point>()
+  for cell in cells {
+    for at in 0..9 {
+      points.push(cell.quad.bend(vec2(F64(at % 3), F64(at / 3)) / 2.0))
+    }
   }
+
+  for at in 0..400 {
+    points.push(vec2(F64(at % 20 - 10), F64(at / 20 - 10)) * 0.45)
+  }
+
+  for patch in origin_patch.neighbors() { cells.append(grid.patch(patch)) }
+  for point in points {
+    expect cells.filter(cell => has_point(cell, point)) == [grid.cell_at(point)]
+  }
+}
+
+test "a point on a line goes to the east, or else to the north" {
+  var grid = Grid(each(0..9), Options { rounds: 0 })
+  expect grid.cell_at(vec2(0.0, 0.0)) == grid.cell_at(vec2(0.1, 0.001))
+}
+
+test "points are found two billion units out, and refused well beyond that" {
+  var grid = Grid(4)
+  point = vec2(each(-2e9, 0.0, 2e9), each(-2e9, 0.0, 2e9)).normalize_or_zero() * 2e9
+  expect grid.cell_at(point).quad.unbend(point) is some(art) and is_in_unit_square(art)
+  far = each(-3e9, 8e9, 1e300, F64.infinity(), 0.0 / 0.0)
+  expect grid.cell_at(vec2(far, 0.0)) fails :out_of_range
+  expect grid.cell_at(vec2(0.0, far)) fails :out_of_range
 }

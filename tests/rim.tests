@@ -1,9 +1,39 @@
-// Areas at the rim of the range, which is ragged.
-import quadgrid { Cell, CellId, Grid, Point }
+// Patches, steps, rows and areas at the rim of the range, which is ragged.
+import quadgrid { Cell, CellId, Grid, PatchId, Point, Row }
 import vectors { vec2 }
-import ./helpers { block_around, ids_of }
+import ./helpers { angles, block_around, ticks }
 
 const rim = 1 << 30
+
+test "the last patch in range is whole" {
+  var grid = Grid(1)
+  for cell in grid.patch(PatchId { q: (1 << 28) - 1, r: 0 }) {
+    expect grid.has(cell.id) and angles(cell).all(angle => 40.0 < angle < 150.0)
+    expect cell.quad.corners.all(point => ticks(point.x) < 1 << 53 and ticks(point.y) < 1 << 53)
+  }
+
+  expect grid.patch(PatchId { q: 1 << 28, r: 0 }) fails :out_of_range
+}
+
+test "a step out of range is refused" {
+  grid = Grid(8)
+  last =
+    List.filled_by(9, r => CellId { q: rim, r, direction: :east }).filter(id => grid.has(id))[0]
+  expect grid.across(grid.across(last.side(0))) == last.side(0)
+  expect grid.across(last.side(1)) fails :out_of_range
+}
+
+test "a row is refused only if a cell that it would list is out of range" {
+  grid = Grid(7)
+  start = CellId { q: rim, r: 0, direction: :east }.side(1)
+  expect grid.row(start, 1) == Row { exits: [start], is_loop: false }
+  expect grid.row(start, 2) fails :out_of_range
+
+  inward = grid.row(start.opposite(), 3)
+  outward = inward.exits[2].opposite()
+  expect grid.row(outward, 3).cells() == inward.cells().reversed()
+  expect grid.row(outward, 4) fails :out_of_range
+}
 
 fn cells_at_rim(edit grid: Grid, q: Int, r: Int) -> List<Cell> {
   block_around(edit grid, CellId { q, r, direction: :east }, 1)

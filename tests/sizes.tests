@@ -1,5 +1,5 @@
 // Areas that are too large, or nearly so.
-import quadgrid { Grid, Options }
+import quadgrid { Grid, Options, PixelsPerUnit, Rounds, known_after }
 import vectors { vec2 }
 import ./helpers { QuickScene }
 
@@ -47,4 +47,15 @@ test "a line has more than one cell for each 4 units" (scene: QuickScene, is_lev
   var grid = scene.grid()
   end = scene.middle() + if is_level { vec2(40.0, 0.0) } else { vec2(0.0, 40.0) }
   expect grid.window(scene.middle(), end, 100).size > 10
+}
+
+test "a disc that README.md says is refused at once is refused before any cell is made" (
+  rounds: Rounds,
+  pixels_per_unit: PixelsPerUnit?,
+  max_cells: u32,
+) {
+  var grid = Grid(7, Options { rounds, pixels_per_unit })
+  radius = 150.0 * F64(rounds + 2) + F64(max_cells).sqrt()
+  expect grid.disc(vec2(0.0, 0.0), radius * each(1.0, 1.3, 1000.0), max_cells) fails :too_large
+  expect known_after(grid, 0).size == 0
 }
