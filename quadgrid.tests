@@ -74,7 +74,7 @@ test "a long thin area, its border and scattered pieces all forget as they go" {
   }
 }
 
-test "so does one long piece that's full of holes" {
+test "the borders of one long piece that's full of holes forget as they go" {
   var keeps = Grid(7, Options { rounds: 1, cache_limit: 1 << 56 })
   var forgets = Grid(7, Options { rounds: 1, cache_limit: 0 })
   map = keeps.window(vec2(0.0, 0.0), each(vec2(600.0, 8.0), vec2(8.0, 600.0)), 10_000)

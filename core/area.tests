@@ -38,19 +38,3 @@ test "what's outside a plot doesn't count, even if the outline goes round it" {
   expect plot(square + square).fewest_cells(146) == 0
   expect plot([square[0], square[2], square[2] + 1.0]).fewest_cells(146) == 0
 }
-
-test "a window or a plot is too long just if its outline is over 4,000 units and 8 for each cell" (
-  max_cells: u16,
-  x: i32,
-  y: i32,
-  share: u8,
-  spare_ticks: i8,
-) {
-  half = (2000 + 4 * Int(max_cells)) * ticks_per_unit + spare_ticks
-  width = half * share / 255
-  a = vec2(F64(x), F64(y))
-  b = a + to_point(Spot { x: width, y: width - half })
-  for outline in [window(a, b), window(b, a), plot([a, vec2(a.x, b.y), b, vec2(b.x, a.y)])] {
-    expect outline.is_too_long(max_cells) == (spare_ticks > 0)
-  }
-}

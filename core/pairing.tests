@@ -18,7 +18,7 @@ fn removed_by_shuffling(pairing: Pairing, edges: [Edge]) -> Set<Edge> {
   removed
 }
 
-test "it merges the pairs that a shuffle of the patch would" (
+test "pairing merges the pairs that a shuffle of the patch would" (
   seed: Int,
   q: i16,
   r: i16,

@@ -101,9 +101,11 @@ test "the wall misses the roofs, the ponds, and the paths from houses to their r
   expect_wall_is_clear(each(0..=20))
 }
 
-test "so do towers that lean far out" { expect_wall_is_clear(each(239, 537, 2320)) }
+test "towers that lean far out miss the roofs, the ponds and the paths" {
+  expect_wall_is_clear(each(239, 537, 2320))
+}
 
-test "with seed 12, there are still ponds and houses" {
+test "with seed 12, the wall leaves room for ponds and houses" {
   picture = village(12).text()
   expect picture.contains(pond[0].color) and picture.contains(roof[0].color)
 }
@@ -149,7 +151,7 @@ test "no wall or tower is on a roof with any seed" (seed: Int) {
   expect_roofs_are_clear(village(seed).text())
 }
 
-test "nor is one where a roof is only clear until the picture is rounded" {
+test "no wall or tower is on a roof that's only clear until the picture is rounded" {
   expect_roofs_are_clear(village(each(26, 154, 186)).text())
 }
 

@@ -57,7 +57,9 @@ test "any point that a lookup puts in a cell unbends into its unit square, howev
 }
 
 // No seed is known to give these, but a cell only has to be convex.
-test "that holds at a corner that's all but straight, and at a very sharp one" (along: u8) {
+test "a shape's points unbend into its unit square at an all but straight corner, and a sharp one" (
+  along: u8,
+) {
   (a, b, c) = (vec2(0.0, 0.0), vec2(1.0, 0.25), vec2(0.25, 1.0))
   for last in [c / 2.0 - vec2(tick, 0.0), vec2(-1000.0 * tick, 1000.0 * tick), vec2(-40.0, -9.0)] {
     quad = Quad { corners: [a, b, c, last] }

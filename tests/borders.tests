@@ -1,3 +1,4 @@
+// The pieces that some cells make, and the loops around them.
 import quadgrid { Cell, CellId, CornerId, Grid, Loop, Piece, Point, Side }
 import random
 import vectors { vec2 }
@@ -83,7 +84,7 @@ test "no ids give no pieces, and one that the grid lacks is refused" {
   expect grid.pieces(each([missing, beyond], [beyond, missing])) fails :no_such_cell(_)
 }
 
-test "cells at the rim have borders too" {
+test "cells at the rim have true borders" {
   var grid = Grid(7)
   id = CellId { q: 1 << 30, r: 0, direction: :east }
   expect summary(grid.pieces([id])) == "1 in [4]"

@@ -1,3 +1,4 @@
+// The cells of a disc.
 import quadgrid { Grid }
 import vectors { vec2 }
 import ./helpers { Pick, QuickScene, ids_of, known_cell, nearest_tick, tick, ticks }

@@ -20,7 +20,7 @@ fn in_units(pixels: [(Int, Int)], pixels_per_unit: PixelsPerUnit) -> List<Point>
   pixels.map(((x, y)) => vec2(F64(x), F64(y)) / F64(pixels_per_unit))
 }
 
-test "corners are on whole pixels, and still given in units" {
+test "with pixels, corners are on whole ones, and are given in units" {
   expect corners_of_known(16)
     == [vec2(-0.0625, 0.125), vec2(0.75, 0.125), vec2(0.5, 1.0), vec2(-0.375, 0.9375)]
   expect corners_of_known(16) == in_units([(-1, 2), (12, 2), (8, 16), (-6, 15)], 16)
@@ -28,7 +28,7 @@ test "corners are on whole pixels, and still given in units" {
   expect corners_of_known(none)[0] == vec2(-0.04544353485107422, 0.15494823455810547)
 }
 
-test "a lookup goes by the new corners" {
+test "with pixels, a lookup goes by the rounded corners" {
   var grid = grid_with(16), plain = Grid(7), middles_in_known = 0
   (gained, lost) = (vec2(-0.09375, 0.21875), vec2(0.65625, 0.46875))
   expect grid.cell_at(gained).id == known_cell and plain.cell_at(gained).id == west_of_known
@@ -44,14 +44,14 @@ test "a lookup goes by the new corners" {
   expect middles_in_known == 185
 }
 
-test "a point on a corner still goes to the east, or else to the north" {
+test "with pixels, a point on a corner goes to the east, or else to the north" {
   var grid = grid_with(16)
   expect corners_of_known(16).map(corner => grid.cell_at(corner).id)
     == [known_cell, east_of_known, east_of_known, known_cell]
   expect ids_of(grid.window(vec2(0.5, 1.0), vec2(0.5, 1.0), 2000)) == [east_of_known]
 }
 
-test "windows and their borders go by the new corners" {
+test "with pixels, windows and their borders go by the rounded corners" {
   var grid = grid_with(16), coarser = grid_with(8)
   corner = vec2(20.0, 12.0)
   view = ids_of(grid.window(-corner, corner, 2000))
@@ -65,7 +65,7 @@ test "windows and their borders go by the new corners" {
   expect grid.pieces(line).map(each => each.cells.size).sorted() == [1, 13]
 }
 
-test "plots and discs go by the new centers, which aren't rounded to pixels" {
+test "with pixels, plots and discs go by the cells' centers, which aren't rounded to pixels" {
   var grid = grid_with(16)
   (a, b, c, d) = (vec2(0.0, 0.0), vec2(10.0, 0.0), vec2(10.0, 10.0), vec2(0.0, 10.0))
   square = ids_of(grid.plot([a, b, c, d], 2000))
@@ -90,7 +90,7 @@ test "corners go to pixels even with no rounds, and from halfway they go east" {
   expect grid.cell(id).quad.corners[0] * 1024.0 == vec2(to, 0.0)
 }
 
-test "corners are on whole pixels far away too" {
+test "corners are on whole pixels a billion units from the origin" {
   var grid = grid_with(16)
   far = vec2(1e9, 5e8)
   cell = grid.cell_at(far)
@@ -153,7 +153,7 @@ fn rounded_in_turn(cells: [Cell], pixels_per_unit: PixelsPerUnit) -> Map<CornerI
   places
 }
 
-test "corners are where a plain rounding of the finished grid puts them" (
+test "with pixels, corners are where a plain rounding of the finished grid puts them" (
   scene: QuickScene,
   pixels: Pixels,
 ) {

@@ -1,3 +1,4 @@
+// The cells of a plot.
 import quadgrid { Cell, Grid, Point }
 import vectors { vec2 }
 import ./helpers { Pick, QuickScene, Scene, ids_of, known_cell, tick, ticks }
@@ -50,24 +51,6 @@ test "a plot that's out of range, or isn't finite, is refused" {
   ) fails :out_of_range
 }
 
-test "an outline may be 4,000 units long, and 8 more for each cell allowed" {
-  var grid = Grid(7)
-  max_cells = each(0, 100)
-
-  // This goes to and fro 100 times, along a slant of 3 to 4.
-  end = vec2(12.0, 16.0) * (1.0 + F64(max_cells) / 500.0)
-  var points = List.filled_by(200, at => end * F64(at % 2))
-  expect grid.plot(points, max_cells) == []
-  points[1] += vec2(3.0, 4.0) * tick
-  expect grid.plot(points, max_cells) fails :too_large
-  expect grid.plot(points, max_cells + 1) == []
-}
-
-test "a hair-thin plot of huge length is too large" {
-  var grid = Grid(7)
-  expect grid.plot([south_west, vec2(1e9, 5e8), vec2(tick, 0.0)], 2000) fails :too_large
-}
-
 // The model moves the center off the outline, and sends its ray north, where the code's goes east.
 fn is_inside(cell: Cell, points: [Point]) -> Bool {
   center = cell.quad.center()
@@ -98,14 +81,17 @@ test "a plot has the cells that a plain search finds" (scene: QuickScene, picks:
   expect grid.plot(points.reversed(), 2000) == expected
 }
 
-test "so does a narrow slanting plot, whose cells don't touch" (scene: QuickScene, width: u8) {
+test "a narrow slanting plot has the cells that a plain search finds, though they don't touch" (
+  scene: QuickScene,
+  width: u8,
+) {
   var grid = scene.grid()
   (along, across) = (vec2(5.0, each(-4.0, 3.0)), vec2(0.0, F64(width) / 1000.0))
   points = [-along, along, along + across, across - along].map(way => scene.middle() + way)
   expect grid.plot(points, 2000) == scene.cells(edit grid).filter(cell => is_inside(cell, points))
 }
 
-test "so does a star with hundreds of points" {
+test "a star with hundreds of points has the cells that a plain search finds" {
   scene = Scene { seed: 7, patch_radius: 4, rounds: 2, x: 2_000_000_000, y: -1000 }
   var grid = scene.grid()
   step = each(0.0209, 0.0627)

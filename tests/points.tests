@@ -64,7 +64,7 @@ test "one cell has each point, and cell_at finds it, with pixels, without them a
   for edit grid in grids { expect_one_owner_near(edit grid, scene.middle()) }
 }
 
-test "the same holds after many rounds, when corners have drifted furthest" {
+test "one cell has each point after many rounds, when corners have drifted furthest" {
   var grid = Grid(-3, Options { patch_radius: each(1, 4, 1 << 29), rounds: 20 })
   expect_one_owner_near(edit grid, vec2(-1e9, 7e8))
 }

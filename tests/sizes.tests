@@ -1,7 +1,6 @@
-// Areas that are too large, or nearly so.
+// Areas that have more cells than are allowed, or nearly so. See also outline_limit.tests.
 import quadgrid { Grid, Options, PixelsPerUnit, Rounds, known_after }
 import vectors { vec2 }
-import ./helpers { QuickScene }
 
 test "a huge area is too large, even if more cells are allowed than could ever be listed" {
   var grid = Grid(7, Options { patch_radius: each(1, 4, 1 << 29) })
@@ -10,25 +9,6 @@ test "a huge area is too large, even if more cells are allowed than could ever b
   expect grid.window(corners[0], corners[2], max_cells) fails :too_large
   expect grid.plot(corners, max_cells) fails :too_large
   expect grid.disc(vec2(0.0, 0.0), 1e9, max_cells) fails :too_large
-}
-
-test "so is a window that's a very long line" {
-  var grid = Grid(7)
-  expect grid.window(vec2(-1e9, 0.0), vec2(1e9, 0.0), 1_000_000) fails :too_large
-  expect grid.window(vec2(0.0, 0.0), vec2(0.0, 1e4), 100) fails :too_large
-}
-
-test "a long window that's out of range is refused for that" {
-  var grid = Grid(7)
-  expect grid.window(vec2(0.0, 0.0), vec2(each(3e9, 1e10), 0.0), 1_000_000) fails :out_of_range
-}
-
-test "a line is given if its cells are allowed" {
-  var grid = Grid(7)
-  (origin, east) = (vec2(0.0, 0.0), vec2(1000.0, 0.0))
-  expect grid.window(origin, east, 1283).size == 1283
-  expect grid.window(origin, east, 1282) fails :too_large
-  expect grid.window(origin, vec2(0.0, 1000.0), 1282).size == 1282
 }
 
 test "an area that's large enough to be sized up first is still given if it just fits" {
@@ -40,13 +20,6 @@ test "an area that's large enough to be sized up first is still given if it just
   expect grid.window(triangle[0], corner, view.size) == view
   expect grid.disc(middle, 50.0, board.size) == board
   expect grid.plot(triangle, district.size) == district
-}
-
-// So a window that's refused for its length would have had too many cells anyway.
-test "a line has more than one cell for each 4 units" (scene: QuickScene, is_level: Bool) {
-  var grid = scene.grid()
-  end = scene.middle() + if is_level { vec2(40.0, 0.0) } else { vec2(0.0, 40.0) }
-  expect grid.window(scene.middle(), end, 100).size > 10
 }
 
 test "a disc that README.md says is refused at once is refused before any cell is made" (

@@ -1,3 +1,4 @@
+// The cells of a window.
 import quadgrid { Cell, Grid, Options, Point }
 import vectors { vec2 }
 import ./helpers { Pick, QuickScene, ids_of, known_cell, tick, ticks }
