@@ -1,4 +1,5 @@
-// Laws about several calls of the public methods. This file is only here to be proved.
+// Laws about several calls of the public methods. This file is only here to be proved. The laws
+// that need no call to edit a grid are in core/laws.stet.
 import ./core/geometry { to_spot }
 import ./quadgrid { Cell, CellId, Grid, Options, PatchId, Point, Side, SideIndex }
 

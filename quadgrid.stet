@@ -6,7 +6,7 @@
 
 pub module
 
-part core/pieces, core/search
+part core/laws, core/pieces, core/proofs/rows, core/search, core/terms
 
 import ./core/area { Area }
 import ./core/batches
@@ -435,158 +435,4 @@ fn Grid.spots(edit self, corners: [CornerId; 4]) -> [Spot; 4] {
     @relaxation.place(corners[2]),
     @relaxation.place(corners[3]),
   ]
-}
-
-// The claims above are written in these terms.
-
-// Whether two grids have the same seed, patch radius, rounds and pixels, whatever each remembers.
-pub spec fn Grid.is_like(self, other: Grid) -> Bool { @recipe() == other.recipe() }
-
-// Where a corner belongs, which depends on nothing that the grid remembers.
-spec fn Grid.place_of(self, corner: CornerId) -> Spot { place_of(@recipe(), corner) }
-
-// Whether a cell is cut from a triangle of a patch's hexagon.
-pub spec fn Grid.is_in_patch(self, id: CellId, patch: PatchId) -> Bool {
-  mesh.is_in_patch(@pairing(), id, patch)
-}
-
-pub spec fn Grid.corners_of(self, id: CellId) -> [CornerId; 4] { mesh.corners(@pairing(), id) }
-
-spec fn Grid.has_corner(self, id: CellId, corner: CornerId) -> Bool {
-  @has(id) and @corners_of(id).has(corner)
-}
-
-// Whether one cell comes just after another, counterclockwise about a corner. It's then beyond the
-// side that ends at that corner.
-spec fn Grid.follows_around(self, corner: CornerId, id: CellId, next: CellId) -> Bool {
-  any index in 0..4 {
-    @corners_of(id)[index] == corner
-      and mesh.across(@pairing(), id.side((index + 3) % 4)).cell == next
-  }
-}
-
-// Whether a cell is one of the grid's, with the corners that go with its id, each where it belongs.
-pub spec fn Grid.is_true_to(self, cell: Cell) -> Bool {
-  @has(cell.id) and cell.corners == @corners_of(cell.id) and every at in 0..4 {
-    identical(cell.quad.corners[at], to_point(@place_of(cell.corners[at])))
-  }
-}
-
-// Whether two sides run between the same two corners, in opposite ways.
-spec fn Grid.are_one_side(self, one: Side, other: Side) -> Bool {
-  (ours, theirs) = (@corners_of(one.cell), @corners_of(other.cell))
-  ours[one.index] == theirs[(other.index + 1) % 4]
-    and ours[(one.index + 1) % 4] == theirs[other.index]
-}
-
-pub spec fn Grid.is_convex_at(self, corners: [CornerId; 4]) -> Bool {
-  [a, b, c, d] = corners
-  is_convex(@place_of(a), @place_of(b), @place_of(c), @place_of(d))
-}
-
-// Whether a spot is in the cell with these corners. On a side or a corner, it counts as a hair to
-// the east, or on a level side, to the north.
-spec fn Grid.covers(self, corners: [CornerId; 4], spot: Spot) -> Bool {
-  [a, b, c, d] = corners
-  encloses(@place_of(a), @place_of(b), @place_of(c), @place_of(d), spot)
-}
-
-// Whether crossing one side enters the cell of another, at the far end from it.
-spec fn Grid.leads_to(self, exit: Side, next_exit: Side) -> Bool {
-  entry = mesh.across(@pairing(), exit)
-  entry.cell == next_exit.cell and (entry.index - next_exit.index).abs() == 2
-}
-
-spec fn Grid.runs_straight(self, exits: [Side]) -> Bool {
-  every at in 1..exits.size { @leads_to(exits[at - 1], exits[at]) }
-}
-
-// The side by which a row leaves its cell, some steps after its start. A loop goes round forever,
-// and a row that leaves the range stays where it left.
-spec fn Grid.exit_after(self, start: Side, steps: Int) -> Side {
-  if steps <= 0 { return start }
-  before = @exit_after(start, steps - 1)
-  if before.cell.is_in_range() { mesh.across(@pairing(), before).opposite() } else { before }
-}
-
-spec fn Grid.stays_in_range(self, start: Side, cell_count: Int) -> Bool {
-  every steps in 0..cell_count { @exit_after(start, steps).cell.is_in_range() }
-}
-
-// Every point within two billion units is in exactly one cell. This doesn't rely on any search.
-pub proof fn every_point_is_in_one_cell(grid: Grid, point: Point) {
-  claim if to_spot(point) is some(spot) and spot.is_within(2_000_000_000) {
-    any id: CellId { grid.is_only_owner(id, spot) }
-  }
-
-  spot = to_spot(point) else return
-  if not spot.is_within(2_000_000_000) { return }
-  tiling.cells_leave_no_gap(grid.recipe(), spot)
-  prove every id: CellId {
-    if id.is_in_reach()
-        and mesh.is_cell(grid.pairing(), id)
-        and grid.covers(grid.corners_of(id), spot) {
-      grid.is_only_owner(id, spot)
-    }
-  } by {
-    tiling.owner_is_the_only_one(grid.recipe(), id, spot)
-  }
-}
-
-spec fn Grid.is_only_owner(self, id: CellId, spot: Spot) -> Bool {
-  @has(id) and every other: CellId {
-    if @has(other) { @covers(@corners_of(other), spot) == (other == id) }
-  }
-}
-
-// Pixels put a corner on the one that's nearest to where it is without them, or else leave it
-// there.
-pub proof fn pixels_only_round_corners(seed: Int, options: Options, corner: CornerId) {
-  spec before = Grid(seed, Options { ..options, pixels_per_unit: none }).place_of(corner)
-  spec after = Grid(seed, options).place_of(corner)
-  claim if options.pixels_per_unit is some(pixels) {
-    after == before or geometry.is_nearest_pixel(after, before, pixels)
-  }
-
-  relaxation.corner_goes_to_its_pixel(Grid(seed, options).recipe(), corner)
-}
-
-// Pixels change no id, no neighbor and no cell's patch. A row is settled by its steps across sides.
-pub proof fn pixels_change_no_id(seed: Int, options: Options, side: Side) {
-  spec grid = Grid(seed, options)
-  spec plain = Grid(seed, Options { ..options, pixels_per_unit: none })
-  claim grid.has(side.cell) == plain.has(side.cell)
-  claim if grid.has(side.cell) { grid.corners_of(side.cell) == plain.corners_of(side.cell) }
-  claim if grid.has(side.cell) { grid.patch_of(side.cell) == plain.patch_of(side.cell) }
-  claim (grid.across(side) succeeds) == (plain.across(side) succeeds)
-  claim if grid.across(side) returns beyond { plain.across(side) == beyond }
-}
-
-// A step from any cell but the very last ones in range succeeds, and so does the step back.
-pub proof fn stepping_back_returns(grid: Grid, side: Side) {
-  spec reach = max(side.cell.q.abs(), side.cell.r.abs())
-  claim if grid.has(side.cell) and reach < 1 << 30 { grid.across(side) succeeds }
-  claim if grid.across(side) returns beyond {
-    beyond.cell != side.cell and grid.across(beyond) == side
-  }
-
-  if side.cell.is_in_range() and mesh.is_cell(grid.pairing(), side.cell) returns true {
-    mesh.crossing_back_returns(grid.pairing(), side)
-  }
-}
-
-// Every exit but the first has just one exit that leads to it, so a row can't join itself midway.
-proof fn only_the_start_comes_again(grid: Grid, exits: [Side], next: Side) {
-  require grid.runs_straight(exits), exits.all_distinct(side => side)
-  require every exit in exits { grid.has(exit.cell) }
-  require if exits.last() is some(last) { grid.leads_to(last, next) and next != exits[0] }
-  claim not exits.has(next)
-
-  if exits.find(next) is some(at) {
-    (earlier, last) = (exits[at - 1], exits[exits.size - 1])
-    prove grid.leads_to(earlier, next)
-    mesh.crossing_back_returns(grid.pairing(), earlier)
-    mesh.crossing_back_returns(grid.pairing(), last)
-    prove earlier == last
-  }
 }
