@@ -6,7 +6,7 @@
 
 pub module
 
-part core/laws, core/pieces, core/proofs/rows, core/search, core/terms
+part core/cells, core/laws, core/pieces, core/proofs/rows, core/search, core/terms
 
 import ./core/area { Area }
 import ./core/batches
@@ -373,66 +373,8 @@ pub fn Grid.pieces(edit self, cells: [CellId]) -> List<Piece> fails Problem {
   pieces
 }
 
-fn Grid.recipe(self) -> Recipe { @relaxation.recipe }
-fn Grid.pairing(self) -> Pairing { @recipe().pairing }
-
-fn Grid.check_cell(self, id: CellId) fails Problem {
-  if not id.is_in_range() { fail :out_of_range }
-  if not mesh.is_cell(@pairing(), id) { fail :no_such_cell(id) }
-}
-
-fn Grid.make_cell(edit self, id: CellId) -> Cell {
-  proved require @has(id)
-  claim result.id == id and @is_true_to(result) and @is_convex_at(result.corners)
-  claim @is_like(old self)
-
-  corners = mesh.corners(@pairing(), id)
-  proof cells_stay_convex(@recipe(), id, corners)
-  [a, b, c, d] = @spots(corners)
-  Cell { id, corners, quad: Quad { corners: [to_point(a), to_point(b), to_point(c), to_point(d)] } }
-}
-
 // A thin area leaves dozens of partly nudged corners for each step along it, so a long one has to
 // forget as it goes. A solid area adds about one for each step, and so keeps them all.
 fn Grid.trim_midway(edit self, steps: Size) {
   if steps % 1024 == 0 { @relaxation.trim(max(@cache_limit, 2 * steps)) }
-}
-
-// Starts near a spot, and crosses every side that the spot is beyond. Taking just one such side at
-// a time could go in circles.
-fn Grid.find_cell(edit self, spot: Spot) -> CellId {
-  proved require spot.is_in_reach()
-  claim result.is_in_reach() and mesh.is_cell(@pairing(), result)
-  claim @covers(@corners_of(result), spot)
-  claim @is_like(old self)
-
-  vertex = geometry.vertex_near(spot)
-  start = mesh.sides_from(@pairing(), vertex)[0].cell
-  var reached: List<CellId> = [start], tried = 0
-
-  // allow(may-not-terminate): it reaches each cell on the straight line from the start to the spot.
-  loop {
-    invariant every cell in reached { cell.has_headroom() and mesh.is_cell(@pairing(), cell) }
-
-    id = reached[tried]
-    if not id.is_in_reach() { panic("the search stays near its spot") }
-    outline = @spots(mesh.corners(@pairing(), id))
-    exits = geometry.sides_facing(outline, spot)
-    if exits.is_empty() { return id }
-    for index in exits {
-      proof mesh.crossing_back_returns(@pairing(), id.side(index))
-      reached.push_unique(mesh.across(@pairing(), id.side(index)).cell)
-    }
-
-    tried += 1
-  }
-}
-
-fn Grid.spots(edit self, corners: [CornerId; 4]) -> [Spot; 4] {
-  [
-    @relaxation.place(corners[0]),
-    @relaxation.place(corners[1]),
-    @relaxation.place(corners[2]),
-    @relaxation.place(corners[3]),
-  ]
 }

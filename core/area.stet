@@ -1,10 +1,10 @@
 // The shapes that can be cut out of the grid. Each is all in one piece, counting its outline.
 import vectors { vec2 }
 import ./disc { Disc }
-import ./geometry { Spot, ticks_per_unit, to_point, to_spot }
+import ./geometry { Spot, ticks_per_unit, to_spot }
 import ./plot { Plot }
 import ./problem { Problem }
-import ./quad { Point, Quad }
+import ./quad { Point }
 import ./rect { Rect }
 
 pub type Area = window(Rect) | disc(Disc) | plot(Plot)
@@ -108,7 +108,5 @@ pub fn Area.gets(self, cell: [Spot; 4]) -> Bool {
 
 // This goes through floats, so that it's just what a caller gets by rounding `quad.center()`.
 fn center_of(cell: [Spot; 4]) -> Spot {
-  [a, b, c, d] = cell
-  center = Quad { corners: [to_point(a), to_point(b), to_point(c), to_point(d)] }.center()
-  to_spot(center) else panic("a search stays near the range")
+  to_spot(quad.of_spots(cell).center()) else panic("a search stays near the range")
 }

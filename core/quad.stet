@@ -1,12 +1,18 @@
 // The shape of a cell, and the mapping that bends square artwork to fit it.
 import vectors { Vec2, vec2 }
-import ./geometry { ticks_per_unit }
+import ./geometry { Spot, ticks_per_unit, to_point }
 
 pub type Point = Vec2<F64>
 
 // A convex four-sided shape. Artwork's (0, 0), (1, 0), (1, 1) and (0, 1) go to its corners, in
 // order.
 pub data Quad { corners: [Point; 4] }
+
+// This isn't a method, since importers would see one, and they have no spots.
+pub fn of_spots(spots: [Spot; 4]) -> Quad {
+  [a, b, c, d] = spots
+  Quad { corners: [to_point(a), to_point(b), to_point(c), to_point(d)] }
+}
 
 // Where a point of artwork, drawn in the unit square, lands in this shape. A point on a side
 // depends only on that side's two corners, so neighboring tiles meet.

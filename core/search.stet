@@ -1,5 +1,35 @@
-// Finds the cells of an area, by spreading out from one of them.
+// Finds the cell under a spot, and the cells of an area, by spreading out from one cell.
 part of quadgrid
+
+// Starts near a spot, and crosses every side that the spot is beyond. Taking just one such side at
+// a time could go in circles.
+fn Grid.find_cell(edit self, spot: Spot) -> CellId {
+  proved require spot.is_in_reach()
+  claim result.is_in_reach() and mesh.is_cell(@pairing(), result)
+  claim @covers(@corners_of(result), spot)
+  claim @is_like(old self)
+
+  vertex = geometry.vertex_near(spot)
+  start = mesh.sides_from(@pairing(), vertex)[0].cell
+  var reached: List<CellId> = [start], tried = 0
+
+  // allow(may-not-terminate): it reaches each cell on the straight line from the start to the spot.
+  loop {
+    invariant every cell in reached { cell.has_headroom() and mesh.is_cell(@pairing(), cell) }
+
+    id = reached[tried]
+    if not id.is_in_reach() { panic("the search stays near its spot") }
+    outline = @spots(mesh.corners(@pairing(), id))
+    exits = geometry.sides_facing(outline, spot)
+    if exits.is_empty() { return id }
+    for index in exits {
+      proof mesh.crossing_back_returns(@pairing(), id.side(index))
+      reached.push_unique(mesh.across(@pairing(), id.side(index)).cell)
+    }
+
+    tried += 1
+  }
+}
 
 fn Grid.cells_of(edit self, area: Area, max_cells: Size) -> List<Cell> fails Problem {
   claim if succeeds { @are_true_cells(result) and result.size <= max_cells }
