@@ -10,7 +10,7 @@ part core/cells, core/laws, core/pieces, core/proofs/rows, core/search, core/ter
 
 import ./core/area { Area }
 import ./core/batches
-import ./core/borders { times_in }
+import ./core/borders { is_border, times_in }
 import ./core/geometry { Spot, encloses, is_convex, to_point, to_spot }
 import ./core/ids
 import ./core/lattice
@@ -342,35 +342,8 @@ pub fn Grid.pieces(edit self, cells: [CellId]) -> List<Piece> fails Problem {
 
   chosen = Set.of(cells.sorted_by(ids.order_of))
   for id in chosen { @check_cell(id) }
-  var pieces = List<Piece>()
-  groups = borders.pieces_of(@pairing(), chosen)
-  outlines = outlines_of(@pairing(), groups)
-  places = @place_starts(outlines)
-  for done, outline in outlines {
-    invariant pieces.size == done
-    invariant every at, piece in pieces {
-      piece.cells == groups[at] and has_true_loops(@recipe(), piece)
-    }
-
-    invariant every id: CellId {
-      pieces.count(piece => piece.cells.has(id)) == groups[..done].count(group => group.has(id))
-    }
-
-    invariant every side: Side {
-      pieces.sum(piece => piece.times_walked(side))
-        == if is_border(@pairing(), cells, side) {
-          groups[..done].count(group => group.has(side.cell))
-        } else {
-          0
-        }
-    }
-
-    piece = make_piece(@recipe(), outline, places)
-    proof piece_has_its_share(@recipe(), cells, chosen, piece)
-    pieces.push(piece)
-  }
-
-  pieces
+  prove every id: CellId { chosen.keys().has(id) == cells.has(id) }
+  @make_pieces(chosen)
 }
 
 // A thin area leaves dozens of partly nudged corners for each step along it, so a long one has to

@@ -64,19 +64,20 @@ fn take_piece(pairing: Pairing, edit left: Set<CellId>, start: CellId) -> List<C
 
 // The loops around one piece, which is on their left. Each starts at its first side in the piece's
 // order.
-pub fn loops_around(pairing: Pairing, piece: Set<CellId>) -> List<List<Side>> {
-  proved require are_cells(pairing, piece)
+pub fn loops_around(pairing: Pairing, cells: [CellId]) -> List<List<Side>> {
+  proved require every cell in cells { cell.is_in_range() and mesh.is_cell(pairing, cell) }
   claim every side: Side {
-    result.sum(sides => times_in(sides, side)) == Int(is_border(pairing, piece, side))
+    result.sum(sides => times_in(sides, side)) == Int(is_border(pairing, cells, side))
   }
 
   claim every sides in result { closes(pairing, sides) }
 
+  piece = Set.of(cells)
   var loops = List<List<Side>>(), walked = Set<Side>()
   for cell in piece {
     invariant are_whole_loops(pairing, piece, loops, walked)
     invariant every side: Side {
-      if is_border(pairing, piece, side) and not _rest.has(side.cell) { walked.has(side) }
+      if is_border(pairing, piece.keys(), side) and not _rest.has(side.cell) { walked.has(side) }
     }
 
     spec earlier = walked
@@ -84,7 +85,7 @@ pub fn loops_around(pairing: Pairing, piece: Set<CellId>) -> List<List<Side>> {
       invariant are_whole_loops(pairing, piece, loops, walked)
       invariant every side in earlier { walked.has(side) }
       invariant every done in 0..index {
-        if is_border(pairing, piece, cell.side(done)) { walked.has(cell.side(done)) }
+        if is_border(pairing, piece.keys(), cell.side(done)) { walked.has(cell.side(done)) }
       }
 
       side = cell.side(index)
@@ -101,13 +102,13 @@ pub fn loops_around(pairing: Pairing, piece: Set<CellId>) -> List<List<Side>> {
 }
 
 fn loop_from(pairing: Pairing, piece: Set<CellId>, start: Side) -> List<Side> {
-  proved require are_cells(pairing, piece), is_border(pairing, piece, start)
+  proved require are_cells(pairing, piece), is_border(pairing, piece.keys(), start)
   claim is_path(pairing, piece, result, start) and result[0] == start
 
   var sides: List<Side> = [start], side = next_side(pairing, piece, start)
   while side != start {
     invariant is_path(pairing, piece, sides, side) and sides[0] == start
-    invariant is_border(pairing, piece, side)
+    invariant is_border(pairing, piece.keys(), side)
 
     // Each side has just one before it, so the walk can't join itself midway.
     prove not sides.has(side)
@@ -121,8 +122,8 @@ fn loop_from(pairing: Pairing, piece: Set<CellId>, start: Side) -> List<Side> {
 // Swings round the corner where a side ends, through the cells on its right, until it's back in the
 // piece. So a loop keeps to one gap where the piece touches itself, and passes no corner twice.
 fn next_side(pairing: Pairing, piece: Set<CellId>, side: Side) -> Side {
-  proved require are_cells(pairing, piece), is_border(pairing, piece, side)
-  claim is_border(pairing, piece, result) and follows(pairing, piece, side, result)
+  proved require are_cells(pairing, piece), is_border(pairing, piece.keys(), side)
+  claim is_border(pairing, piece.keys(), result) and follows(pairing, piece, side, result)
 
   proof first_swing(pairing, piece, side)
   var next = mesh.across(pairing, side)
@@ -148,7 +149,7 @@ pub spec fn are_cells(pairing: Pairing, cells: Set<CellId>) -> Bool {
 }
 
 // Whether a side has one of some cells on its left, and none of them on its right.
-pub spec fn is_border(pairing: Pairing, cells: Set<CellId>, side: Side) -> Bool {
+pub spec fn is_border(pairing: Pairing, cells: [CellId], side: Side) -> Bool {
   cells.has(side.cell) and not cells.has(mesh.across(pairing, side).cell)
 }
 

@@ -1,5 +1,50 @@
-// Gives the loops of pieces their positions, and tells each outer one from the holes.
+// Makes the pieces of some cells. borders.stet finds their loops, and this gives those their
+// positions, and tells each outer one from the holes.
 part of quadgrid
+
+fn Grid.make_pieces(edit self, chosen: Set<CellId>) -> List<Piece> {
+  proved require borders.are_cells(@pairing(), chosen)
+  claim every id: CellId {
+    result.count(piece => piece.cells.has(id)) == Int(chosen.has(id))
+  }
+
+  claim every side: Side {
+    result.sum(piece => piece.times_walked(side)) == Int(is_border(@pairing(), chosen.keys(), side))
+  }
+
+  claim every piece in result { has_true_loops(@recipe(), piece) }
+  claim @is_like(old self)
+
+  var pieces = List<Piece>()
+  groups = borders.pieces_of(@pairing(), chosen)
+  outlines = outlines_of(@pairing(), groups)
+  places = @place_starts(outlines)
+  for done, outline in outlines {
+    invariant pieces.size == done
+    invariant every at, piece in pieces {
+      piece.cells == groups[at] and has_true_loops(@recipe(), piece)
+    }
+
+    invariant every id: CellId {
+      pieces.count(piece => piece.cells.has(id)) == groups[..done].count(group => group.has(id))
+    }
+
+    invariant every side: Side {
+      pieces.sum(piece => piece.times_walked(side))
+        == if is_border(@pairing(), chosen.keys(), side) {
+          groups[..done].count(group => group.has(side.cell))
+        } else {
+          0
+        }
+    }
+
+    piece = make_piece(@recipe(), outline, places)
+    proof piece_has_its_share(@recipe(), chosen, piece)
+    pieces.push(piece)
+  }
+
+  pieces
+}
 
 // A piece whose loops have their sides, but no positions yet.
 type Outline { pairing: Pairing, cells: List<CellId>, walks: List<List<Side>> }
@@ -18,7 +63,7 @@ fn outlines_of(pairing: Pairing, groups: [List<CellId>]) -> List<Outline> {
 
   var outlines = List<Outline>()
   for cells in groups {
-    outlines.push(Outline { pairing, cells, walks: borders.loops_around(pairing, Set.of(cells)) })
+    outlines.push(Outline { pairing, cells, walks: borders.loops_around(pairing, cells) })
   }
 
   outlines
@@ -77,11 +122,6 @@ spec fn are_true_places(recipe: Recipe, places: Map<CornerId, Spot>) -> Bool {
   every corner, spot in places { spot == place_of(recipe, corner) }
 }
 
-// Whether a side has a chosen cell on its left, and an unchosen one on its right.
-spec fn is_border(pairing: Pairing, chosen: [CellId], side: Side) -> Bool {
-  chosen.has(side.cell) and not chosen.has(mesh.across(pairing, side).cell)
-}
-
 spec fn Piece.times_walked(self, side: Side) -> Int {
   opaque
   times_in(@outer.sides, side) + @holes.sum(hole => times_in(hole.sides, side))
@@ -107,11 +147,10 @@ spec fn is_true_loop(recipe: Recipe, walk: Loop) -> Bool {
 }
 
 // A piece's border is its share of the border of all the chosen cells.
-proof fn piece_has_its_share(recipe: Recipe, cells: [CellId], chosen: Set<CellId>, piece: Piece) {
-  require every id: CellId { chosen.has(id) == cells.has(id) }
+proof fn piece_has_its_share(recipe: Recipe, chosen: Set<CellId>, piece: Piece) {
   require borders.is_cut_off(recipe.pairing, chosen, piece.cells), has_true_loops(recipe, piece)
   claim every side: Side {
     piece.times_walked(side)
-      == Int(is_border(recipe.pairing, cells, side) and piece.cells.has(side.cell))
+      == Int(is_border(recipe.pairing, chosen.keys(), side) and piece.cells.has(side.cell))
   }
 }

@@ -83,7 +83,7 @@ proof fn one_more_swing(pairing: Pairing, piece: Set<CellId>, side: Side, next: 
   spec after = mesh.across(pairing, behind)
   claim has_swung(pairing, piece, side, after, swings + 1)
   claim if piece.has(after.cell) {
-    is_border(pairing, piece, after) and follows(pairing, piece, side, after)
+    is_border(pairing, piece.keys(), after) and follows(pairing, piece, side, after)
   }
 
   mesh.crossing_back_returns(pairing, behind)
@@ -98,7 +98,7 @@ proof fn one_more_swing(pairing: Pairing, piece: Set<CellId>, side: Side, next: 
 spec fn is_path(pairing: Pairing, piece: Set<CellId>, sides: [Side], next: Side) -> Bool {
   sides.size > 0
     and sides.all_distinct(side => side)
-    and (every side in sides { is_border(pairing, piece, side) })
+    and (every side in sides { is_border(pairing, piece.keys(), side) })
     and (every at in 1..sides.size { follows(pairing, piece, sides[at - 1], sides[at]) })
     and follows(pairing, piece, sides[sides.size - 1], next)
 }
@@ -114,7 +114,7 @@ spec fn are_whole_loops(
   })
     and (every sides in loops { closes(pairing, sides) })
     and every side in walked {
-      is_border(pairing, piece, side) and walked.has(previous(pairing, piece, side))
+      is_border(pairing, piece.keys(), side) and walked.has(previous(pairing, piece, side))
     }
 }
 
