@@ -22,8 +22,8 @@ fn deep_vertices(area: Area) -> Int {
 
 test "an area is only sure of the cells of vertices that are deep inside it" (places: Places) {
   points = places.map(place => place.point())
-  outline = plot(points)
-  expect outline.fewest_cells(1) <= 3 * deep_vertices(outline)
+  area = plot(points)
+  expect area.fewest_cells(1) <= 3 * deep_vertices(area)
 }
 
 test "a window or a disc is sure of a good part of its area, and no more than it has" {

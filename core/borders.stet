@@ -110,7 +110,7 @@ fn loop_from(pairing: Pairing, piece: Set<CellId>, start: Side) -> List<Side> {
     invariant is_path(pairing, piece, sides, side) and sides[0] == start
     invariant is_border(pairing, piece.keys(), side)
 
-    // Each side has just one before it, so the walk can't join itself midway.
+    // Each side has just one before it, so the loop can't join itself midway.
     prove not sides.has(side)
     sides.push(side)
     side = next_side(pairing, piece, side)

@@ -76,12 +76,10 @@ pub fn wide_leftness(a: Spot, b: Spot, c: Spot) -> i128 {
   i128(b.x - a.x) * (c.y - a.y) - i128(b.y - a.y) * (c.x - a.x)
 }
 
-// This is positive for an outline that goes counterclockwise.
-pub fn twice_area(outline: [Spot]) -> i128 {
+// This is positive for spots that go round counterclockwise.
+pub fn twice_area(spots: [Spot]) -> i128 {
   var total: i128 = 0
-  for at in 2..outline.size {
-    total += wide_leftness(outline[0], outline[at - 1], outline[at])
-  }
+  for at in 2..spots.size { total += wide_leftness(spots[0], spots[at - 1], spots[at]) }
 
   total
 }

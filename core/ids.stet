@@ -53,7 +53,8 @@ pub fn cell_left_of(edge: Edge) -> CellId {
 
 pub fn first_edge(cell: CellId) -> Edge { Edge { q: cell.q, r: cell.r, direction: cell.direction } }
 
-pub fn start_of(edge: Edge) -> CornerId { CornerId { q: edge.q, r: edge.r, site: :vertex } }
+// The vertex that an edge leaves.
+pub fn vertex_of(edge: Edge) -> CornerId { CornerId { q: edge.q, r: edge.r, site: :vertex } }
 
 pub fn middle_of(edge: Edge) -> CornerId {
   Edge { q, r, direction } = edge

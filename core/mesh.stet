@@ -3,7 +3,7 @@
 part proofs/mesh
 
 import ./ids {
-  CellId, CornerId, Side, cell_left_of, center_left_of, first_edge, middle_of, start_of,
+  CellId, CornerId, Side, cell_left_of, center_left_of, first_edge, middle_of, vertex_of,
 }
 import ./lattice { Direction, Edge }
 import ./pairing { Pairing, pairs_are_apart }
@@ -41,11 +41,11 @@ fn kept_right(pairing: Pairing, edge: Edge) -> Edge {
 pub fn corners(pairing: Pairing, cell: CellId) -> [CornerId; 4] {
   edge = first_edge(cell)
   if pairing.removes(edge.left()) {
-    [start_of(edge), middle_of(edge), middle_of(edge.left()), middle_of(edge.left().left())]
+    [vertex_of(edge), middle_of(edge), middle_of(edge.left()), middle_of(edge.left().left())]
   } else {
     far_edge = edge.next()
     center = if pairing.removes(far_edge) { middle_of(far_edge) } else { center_left_of(edge) }
-    [start_of(edge), middle_of(edge), center, middle_of(edge.left())]
+    [vertex_of(edge), middle_of(edge), center, middle_of(edge.left())]
   }
 }
 

@@ -27,7 +27,7 @@ fn Pairing.wins(self, edge: Edge) -> Bool {
     if @rank(rival) < rank and @wins(rival) { return false }
   }
 
-  not patches.is_border(edge, @radius)
+  not patches.is_between_patches(edge, @radius)
 }
 
 // The other four edges of an edge's two triangles.

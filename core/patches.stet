@@ -40,7 +40,8 @@ pub fn patch_of(edge: Edge, radius: Radius) -> PatchId {
   PatchId { q: (q_band + sum_band + 2).floor_div(3), r: (r_band - q_band + 1).floor_div(3) }
 }
 
-pub fn is_border(edge: Edge, radius: Radius) -> Bool {
+// Whether the triangles on the two sides of an edge are in different patches.
+pub fn is_between_patches(edge: Edge, radius: Radius) -> Bool {
   patch_of(edge, radius) != patch_of(edge.right(), radius)
 }
 

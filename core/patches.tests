@@ -7,7 +7,7 @@ test "a patch has a hexagon's worth of triangles and of border" (
 ) {
   edges = edges_in(PatchId { q, r }, radius)
   expect edges.size == 3 * 6 * radius * radius
-  expect edges.count(edge => is_border(edge, radius)) == 6 * radius
+  expect edges.count(edge => is_between_patches(edge, radius)) == 6 * radius
 }
 
 test "an edge is listed by its own patch" (

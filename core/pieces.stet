@@ -17,9 +17,9 @@ fn Grid.make_pieces(edit self, chosen: Set<CellId>) -> List<Piece> {
 
   var pieces = List<Piece>()
   groups = borders.pieces_of(@pairing(), chosen)
-  outlines = outlines_of(@pairing(), groups)
-  places = @place_starts(outlines)
-  for done, outline in outlines {
+  unplaced_pieces = find_loops(@pairing(), groups)
+  places = @place_starts(unplaced_pieces)
+  for done, unplaced in unplaced_pieces {
     invariant pieces.size == done
     invariant every at, piece in pieces {
       piece.cells == groups[at] and has_true_loops(@recipe(), piece)
@@ -38,7 +38,7 @@ fn Grid.make_pieces(edit self, chosen: Set<CellId>) -> List<Piece> {
         }
     }
 
-    piece = make_piece(@recipe(), outline, places)
+    piece = make_piece(@recipe(), unplaced, places)
     proof piece_has_its_share(@recipe(), chosen, piece)
     pieces.push(piece)
   }
@@ -46,38 +46,44 @@ fn Grid.make_pieces(edit self, chosen: Set<CellId>) -> List<Piece> {
   pieces
 }
 
-// A piece whose loops have their sides, but no positions yet.
-type Outline { pairing: Pairing, cells: List<CellId>, walks: List<List<Side>> }
-  claim every sides in @walks { borders.closes(@pairing, sides) }
+// A piece whose loops have no positions yet, so that each is just a list of its sides.
+type UnplacedPiece { pairing: Pairing, cells: List<CellId>, loops: List<List<Side>> }
+  claim every sides in @loops { borders.closes(@pairing, sides) }
   claim every side: Side {
-    @walks.sum(walk => times_in(walk, side)) == Int(is_border(@pairing, @cells, side))
+    @loops.sum(sides => times_in(sides, side)) == Int(is_border(@pairing, @cells, side))
   }
 
-fn outlines_of(pairing: Pairing, groups: [List<CellId>]) -> List<Outline> {
+fn find_loops(pairing: Pairing, groups: [List<CellId>]) -> List<UnplacedPiece> {
   proved require every cells in groups {
     every id in cells { id.is_in_range() and mesh.is_cell(pairing, id) }
   }
 
   claim result.size == groups.size
-  claim every at, outline in result { outline.pairing == pairing and outline.cells == groups[at] }
-
-  var outlines = List<Outline>()
-  for cells in groups {
-    outlines.push(Outline { pairing, cells, walks: borders.loops_around(pairing, cells) })
+  claim every at, unplaced in result {
+    unplaced.pairing == pairing and unplaced.cells == groups[at]
   }
 
-  outlines
+  var unplaced_pieces = List<UnplacedPiece>()
+  for cells in groups {
+    unplaced_pieces.push(UnplacedPiece {
+      pairing,
+      cells,
+      loops: borders.loops_around(pairing, cells),
+    })
+  }
+
+  unplaced_pieces
 }
 
 // Where the sides of all the pieces' loops start. Taken in the pieces' order, a wide map's corners
 // would be forgotten between one row and the next, so they go in batches that lie close together.
-fn Grid.place_starts(edit self, outlines: [Outline]) -> Map<CornerId, Spot> {
+fn Grid.place_starts(edit self, unplaced_pieces: [UnplacedPiece]) -> Map<CornerId, Spot> {
   claim are_true_places(@recipe(), result)
   claim @is_like(old self)
 
   var starts = List<CornerId>(), places = Map<CornerId, Spot>()
-  for outline in outlines {
-    for sides in outline.walks {
+  for unplaced in unplaced_pieces {
+    for sides in unplaced.loops {
       starts.extend(sides.map(side => borders.start_of(@pairing(), side)))
     }
   }
@@ -92,27 +98,27 @@ fn Grid.place_starts(edit self, outlines: [Outline]) -> Map<CornerId, Spot> {
   places
 }
 
-fn make_piece(recipe: Recipe, outline: Outline, places: Map<CornerId, Spot>) -> Piece {
-  proved require outline.pairing == recipe.pairing, are_true_places(recipe, places)
-  claim result.cells == outline.cells and has_true_loops(recipe, result)
+fn make_piece(recipe: Recipe, unplaced: UnplacedPiece, places: Map<CornerId, Spot>) -> Piece {
+  proved require unplaced.pairing == recipe.pairing, are_true_places(recipe, places)
+  claim result.cells == unplaced.cells and has_true_loops(recipe, result)
 
-  Outline { cells, walks, .. } = outline
-  var loops = List<Loop>(), areas = List<i128>()
-  for done, sides in walks {
-    invariant every each in loops { is_true_loop(recipe, each) }
+  UnplacedPiece { cells, loops, .. } = unplaced
+  var placed = List<Loop>(), areas = List<i128>()
+  for done, sides in loops {
+    invariant every each in placed { is_true_loop(recipe, each) }
     invariant every side: Side {
-      loops.sum(each => times_in(each.sides, side))
-        == walks[..done].sum(walk => times_in(walk, side))
+      placed.sum(each => times_in(each.sides, side))
+        == loops[..done].sum(sides => times_in(sides, side))
     }
 
     spots = sides.map(side => places[borders.start_of(recipe.pairing, side)])
     areas.push(geometry.twice_area(spots))
-    loops.push(Loop { sides, points: spots.map(to_point) })
+    placed.push(Loop { sides, points: spots.map(to_point) })
   }
 
   // Holes go clockwise, so their areas are negative.
-  outer = loops.remove(areas.find_where(area => area > 0) else panic("a piece has an outer loop"))
-  Piece { cells, outer, holes: loops }
+  outer = placed.remove(areas.find_where(area => area > 0) else panic("a piece has an outer loop"))
+  Piece { cells, outer, holes: placed }
 }
 
 // The claims about pieces are written in these terms.
@@ -138,11 +144,14 @@ spec fn has_true_loops(recipe: Recipe, piece: Piece) -> Bool {
 }
 
 // Whether a loop closes, and has the point where each of its sides starts.
-spec fn is_true_loop(recipe: Recipe, walk: Loop) -> Bool {
-  borders.closes(recipe.pairing, walk.sides)
-    and walk.points.size == walk.sides.size
-    and every at, side in walk.sides {
-      identical(walk.points[at], to_point(place_of(recipe, borders.start_of(recipe.pairing, side))))
+spec fn is_true_loop(recipe: Recipe, placed: Loop) -> Bool {
+  borders.closes(recipe.pairing, placed.sides)
+    and placed.points.size == placed.sides.size
+    and every at, side in placed.sides {
+      identical(
+        placed.points[at],
+        to_point(place_of(recipe, borders.start_of(recipe.pairing, side))),
+      )
     }
 }
 

@@ -79,7 +79,7 @@ fn Stretch.new(segments: [Segment]) -> Stretch {
 pub fn Plot.has(self, spot: Spot) -> Bool {
   claim result == encircles(@points, spot)
 
-  @outline is some(whole) and whole.passes_east_of(spot)
+  @outline is some(whole) and whole.has_odd_crossings(spot)
 }
 
 pub fn Plot.touches(self, rect: Rect) -> Bool { @has(rect.corners()[0]) or @outline_touches(rect) }
@@ -88,14 +88,14 @@ pub fn Plot.outline_touches(self, rect: Rect) -> Bool {
   @outline is some(whole) and whole.touches(rect)
 }
 
-// Whether it does so an odd number of times.
-fn Stretch.passes_east_of(self, spot: Spot) -> Bool {
+// Whether a ray going east from a spot crosses an odd number of its segments.
+fn Stretch.has_odd_crossings(self, spot: Spot) -> Bool {
   claim result == (@parts.hits(spot) % 2 == 1)
 
   if not @bounds.has(spot) { return @chord.passes_east_of(spot) }
   match @parts {
     :few(segments) => segments.count(segment => segment.passes_east_of(spot)) % 2 == 1
-    :halves(first, second) => first.passes_east_of(spot) != second.passes_east_of(spot)
+    :halves(first, second) => first.has_odd_crossings(spot) != second.has_odd_crossings(spot)
   }
 }
 

@@ -19,8 +19,8 @@ fn Grid.find_cell(edit self, spot: Spot) -> CellId {
 
     id = reached[tried]
     if not id.is_in_reach() { panic("the search stays near its spot") }
-    outline = @spots(mesh.corners(@pairing(), id))
-    exits = geometry.sides_facing(outline, spot)
+    spots = @spots(mesh.corners(@pairing(), id))
+    exits = geometry.sides_facing(spots, spot)
     if exits.is_empty() { return id }
     for index in exits {
       proof mesh.crossing_back_returns(@pairing(), id.side(index))
@@ -109,9 +109,9 @@ fn Grid.spread(
     if max_visits == visited { return none }
     id = reached.key_at(visited)
     if not id.is_in_reach() { panic("the search stays near its area") }
-    outline = @spots(mesh.corners(@pairing(), id))
+    spots = @spots(mesh.corners(@pairing(), id))
     proof cells_stay_convex(@recipe(), id, @corners_of(id))
-    if area.gets(outline) {
+    if area.gets(spots) {
       if not id.is_in_range() { fail :out_of_range }
       if found.size == max_cells { return none }
       found.push(@make_cell(id))
@@ -131,7 +131,7 @@ fn Grid.spread(
       }
 
       proof mesh.crossing_back_returns(@pairing(), id.side(index))
-      if area.touches(Rect(outline[index], outline[(index + 1) % 4])) {
+      if area.touches(Rect(spots[index], spots[(index + 1) % 4])) {
         reached.add(mesh.across(@pairing(), id.side(index)).cell)
       }
     }

@@ -27,7 +27,7 @@ test "a point that's just in the next cell is outside the artwork" {
 }
 
 // Points at the corners and along the sides, and up to a tick from those, in quarters of one.
-fn around_outline(quad: Quad, along: u8) -> List<Point> {
+fn around_sides(quad: Quad, along: u8) -> List<Point> {
   [0, 1, 2, 3].flat_map(side => {
     [0.0, 0.5, F64(along) / 255.0].flat_map(share => {
       point = quad.turned(side).bend(vec2(share, 0.0))
@@ -51,7 +51,7 @@ test "any point that a lookup puts in a cell unbends into its unit square, howev
   along: u8,
 ) {
   var grid = scene.grid()
-  for point in around_outline(grid.cell_at(scene.middle()).quad, along) {
+  for point in around_sides(grid.cell_at(scene.middle()).quad, along) {
     expect_in_artwork(grid.cell_at(point).quad, point)
   }
 }
@@ -63,7 +63,7 @@ test "a shape's points unbend into its unit square at an all but straight corner
   (a, b, c) = (vec2(0.0, 0.0), vec2(1.0, 0.25), vec2(0.25, 1.0))
   for last in [c / 2.0 - vec2(tick, 0.0), vec2(-1000.0 * tick, 1000.0 * tick), vec2(-40.0, -9.0)] {
     quad = Quad { corners: [a, b, c, last] }
-    for point in around_outline(quad, along) {
+    for point in around_sides(quad, along) {
       rounded = nearest_tick(point)
       if heights_over_sides(quad, rounded).all(height => height >= 0.0) {
         expect_in_artwork(quad, point)

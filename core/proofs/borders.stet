@@ -1,5 +1,5 @@
 // Proves that the loops have each side of a border once. The step from one side to the next can be
-// undone, so no two walks ever merge.
+// undone, so no two loops ever merge.
 part of borders
 
 spec fn is_split(whole: Set<CellId>, piece: [CellId], rest: Set<CellId>) -> Bool {

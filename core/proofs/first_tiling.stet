@@ -1,7 +1,7 @@
 // Proves that before any nudge, every spot is in exactly one cell. The triangles tile the plane,
 // each splits into a piece at each of its vertices, and a cell is one piece or two.
 import ../geometry { Spot, column_width, encloses, home, is_inside, row_height }
-import ../ids { CellId, cell_left_of, center_left_of, first_edge, middle_of, start_of }
+import ../ids { CellId, cell_left_of, center_left_of, first_edge, middle_of, vertex_of }
 import ../lattice { Edge }
 import ../mesh
 import ../pairing { Pairing, pairs_are_apart }
@@ -112,7 +112,7 @@ proof fn sides_in_weights(edge: Edge, spot: Spot) {
   spec first = weights(edge, spot).0
   spec second = weights(edge, spot).1
   spec third = weights(edge, spot).2
-  spec start = home(start_of(edge))
+  spec start = home(vertex_of(edge))
   spec center = home(center_left_of(edge))
   spec near = home(middle_of(edge))
   spec far = home(middle_of(edge.next()))

@@ -12,7 +12,7 @@ proof fn cell_spans_its_spots(a: Spot, b: Spot, c: Spot, d: Spot, spot: Spot) {
   claim if is_in { spans(a.y, b.y, c.y, d.y, spot.y) }
 
   // One side passes east of the spot going north, so another passes west of it going south.
-  winding.outline_winds_once(a, b, c, d, spot)
+  winding.cell_winds_once(a, b, c, d, spot)
   side_passes(a, b, spot)
   side_passes(b, c, spot)
   side_passes(c, d, spot)

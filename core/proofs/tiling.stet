@@ -2,7 +2,7 @@
 //
 // That's so before any nudge, and the rest is an induction over turns. In one turn the corners of
 // one site move, and no cell has two of those. The ring of cells around such a corner keeps its
-// outline, and each stays convex, so as many of them have a spot afterward as did before.
+// outer sides, and each stays convex, so as many of them have a spot afterward as did before.
 import ../geometry { Spot, encloses, home, is_convex }
 import ../ids { CellId, CornerId, Side }
 import ../lattice
@@ -163,14 +163,14 @@ proof fn gain_is_all_swings(
   [a, b, c, d] = corners
   is_convex_at(recipe, cell, time)
   is_convex_at(recipe, cell, time + 1)
-  winding.outline_winds_once(
+  winding.cell_winds_once(
     place(recipe, a, time),
     place(recipe, b, time),
     place(recipe, c, time),
     place(recipe, d, time),
     spot,
   )
-  winding.outline_winds_once(
+  winding.cell_winds_once(
     place(recipe, a, time + 1),
     place(recipe, b, time + 1),
     place(recipe, c, time + 1),

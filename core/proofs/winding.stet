@@ -1,4 +1,4 @@
-// Proves that a convex cell has a spot just if its outline winds round it. Unlike having a spot,
+// Proves that a convex cell has a spot just if its sides wind round it. Unlike having a spot,
 // winding adds up side by side, and a side that two cells share cancels.
 import ../geometry { Spot, encloses, is_convex, is_inside, turns_left }
 
@@ -25,7 +25,7 @@ pub proof fn crossing_of_a_clear_side(a: Spot, b: Spot, spot: Spot) {
   }
 }
 
-pub proof fn outline_winds_once(a: Spot, b: Spot, c: Spot, d: Spot, spot: Spot) {
+pub proof fn cell_winds_once(a: Spot, b: Spot, c: Spot, d: Spot, spot: Spot) {
   require is_convex(a, b, c, d)
   claim crossing(a, b, spot) + crossing(b, c, spot) + crossing(c, d, spot) + crossing(d, a, spot)
     == if encloses(a, b, c, d, spot) { 1 } else { 0 }

@@ -1,7 +1,7 @@
 // Proves that a search which crosses every side that touches a window reaches the cell under each
 // of its spots.
 //
-// Add up how the outlines of the reached cells wind round a spot. The sides between two of them
+// Add up how the sides of the reached cells wind round a spot. Those between two of them
 // cancel, and the others miss the window, so the total is the same for all of its spots.
 import ../geometry { Spot, is_convex }
 import ../ids { CellId, CornerId, Side }
@@ -170,8 +170,8 @@ proof fn flows_round_a_cell(view: View, cell: CellId, from: Spot, to: Spot) {
   cells_stay_convex(view.recipe, cell, mesh.corners(view.recipe.pairing, cell))
   (a, b, c, d) =
     (view.corner(cell, 0), view.corner(cell, 1), view.corner(cell, 2), view.corner(cell, 3))
-  winding.outline_winds_once(a, b, c, d, from)
-  winding.outline_winds_once(a, b, c, d, to)
+  winding.cell_winds_once(a, b, c, d, from)
+  winding.cell_winds_once(a, b, c, d, to)
 }
 
 proof fn flows_add_up(view: View, cells: [CellId], from: Spot, to: Spot) {
