@@ -11,6 +11,7 @@ part core/cells, core/laws, core/pieces, core/proofs/rows, core/search, core/ter
 import ./core/area { Area }
 import ./core/batches
 import ./core/borders { is_border, times_in }
+import ./core/bounds
 import ./core/geometry { Spot, encloses, is_convex, to_point, to_spot }
 import ./core/ids
 import ./core/lattice
@@ -304,11 +305,11 @@ pub fn Grid.cells_around(self, corner: CornerId) -> List<CellId> fails Problem {
   }
 
   // It only refuses a corner at the very rim of the range, or one that no cell has.
-  claim if fails and max(corner.q.abs(), corner.r.abs()) < lattice.max_coordinate - 1 {
+  claim if fails and max(corner.q.abs(), corner.r.abs()) < bounds.max_coordinate - 1 {
     every id: CellId { not @has_corner(id, corner) }
   }
 
-  if not lattice.is_in_range(corner.q, corner.r) { fail :out_of_range }
+  if not bounds.is_in_range(corner.q, corner.r) { fail :out_of_range }
   proof mesh.sides_make_a_ring(@pairing(), corner)
   proof mesh.ring_misses_no_cell(@pairing(), corner)
   cells = mesh.sides_from(@pairing(), corner).map(side => side.cell)

@@ -1,6 +1,7 @@
 // Exact geometry. Positions are whole numbers of ticks, so that rounding never decides whether a
 // cell is convex, and the grid is as precise far away as it is at the origin.
 import vectors { Vec2, vec2 }
+import ./bounds { max_ticks }
 import ./ids { CornerId, Site }
 
 // An average cell is about one unit across.
@@ -11,7 +12,7 @@ pub type PixelsPerUnit = Int where it is 2 | 4 | 8 | 16 | 32 | 64 | 128 | 256 | 
 
 pub data Spot { x: Int, y: Int }
 
-pub fn Spot.is_in_reach(self) -> Bool { -1 << 53 <= @x <= 1 << 53 and -1 << 53 <= @y <= 1 << 53 }
+pub fn Spot.is_exact(self) -> Bool { bounds.is_exact(@x, @y) }
 
 // Whether a spot is at most some units from the origin.
 pub spec fn Spot.is_within(self, units: Int) -> Bool {
@@ -24,7 +25,7 @@ pub fn to_point(spot: Spot) -> Vec2<F64> { vec2(F64(spot.x), F64(spot.y)) / F64(
 // The nearest spot to a point, or none if the point isn't finite, or is far beyond the grid's
 // range.
 pub fn to_spot(point: Vec2<F64>) -> Spot? {
-  claim if result is some(spot) { spot.is_in_reach() }
+  claim if result is some(spot) { spot.is_exact() }
   claim if result is some(spot) and point.x.abs() <= 8e9 and point.y.abs() <= 8e9 {
     (to_point(spot).x - point.x).abs() <= 1e-5 and (to_point(spot).y - point.y).abs() <= 1e-5
   }
@@ -32,7 +33,10 @@ pub fn to_spot(point: Vec2<F64>) -> Spot? {
   claim if point.x.abs() <= 8e9 and point.y.abs() <= 8e9 { result is not none }
 
   ticks = (point * F64(ticks_per_unit)).map(F64.round)
-  Spot { x: try ticks.x.to_int(-1 << 53, 1 << 53), y: try ticks.y.to_int(-1 << 53, 1 << 53) }
+  Spot {
+    x: try ticks.x.to_int(-max_ticks, max_ticks),
+    y: try ticks.y.to_int(-max_ticks, max_ticks),
+  }
 }
 
 // A twelfth of a triangle's side, and a sixth of its height. They're in the ratio of 1 to the root

@@ -2,6 +2,7 @@
 // some list, so it's the same whichever patches have been made.
 import bytes { Bytes }
 import json { Json }
+import ./bounds
 import ./lattice { Direction, Edge }
 
 // Splitting a triangle or a merged pair gives it one cell at each of its vertices. So the cells
@@ -30,14 +31,13 @@ pub CellId is Json, Bytes
 pub CornerId is Json, Bytes
 pub Side is Json, Bytes
 
-pub fn CellId.is_in_range(self) -> Bool { lattice.is_in_range(@q, @r) }
+pub fn CellId.is_in_range(self) -> Bool { bounds.is_in_range(@q, @r) }
 
-// Whether a search for a point may visit a cell. This is far wider than the range, which a search
-// can leave, and leaves headroom for all the cells that could trade points with this one.
-pub fn CellId.is_in_reach(self) -> Bool { -1 << 38 < @q < 1 << 38 and -1 << 38 < @r < 1 << 38 }
+// Whether a search may visit a cell. This is far wider than the range.
+pub fn CellId.is_in_reach(self) -> Bool { bounds.is_in_reach(@q, @r) }
 
-pub spec fn CellId.has_headroom(self) -> Bool { lattice.has_headroom(@q, @r) }
-pub spec fn CornerId.has_headroom(self) -> Bool { lattice.has_headroom(@q, @r) }
+pub spec fn CellId.has_headroom(self) -> Bool { bounds.has_headroom(@q, @r) }
+pub spec fn CornerId.has_headroom(self) -> Bool { bounds.has_headroom(@q, @r) }
 
 // Sorting by this puts cells in the order that a patch lists them, from south to north.
 pub fn order_of(cell: CellId) -> (Int, Int, Int) { (cell.r, cell.q, Int(cell.direction)) }

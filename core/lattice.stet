@@ -1,14 +1,5 @@
 // The endless lattice of equilateral triangles that every grid is cut from.
-
-// The largest q or r of a cell. Much farther out, an F64 couldn't hold a corner's exact position.
-pub const max_coordinate = 1 << 30
-
-pub fn is_in_range(q: Int, r: Int) -> Bool {
-  -max_coordinate <= q <= max_coordinate and -max_coordinate <= r <= max_coordinate
-}
-
-// Whether steps from a vertex are far from overflowing. The grid's range is well inside this.
-pub fn has_headroom(q: Int, r: Int) -> Bool { -1 << 40 < q < 1 << 40 and -1 << 40 < r < 1 << 40 }
+import ./bounds
 
 // Counterclockwise from east, with the step that each takes in the lattice's coordinates.
 pub table Direction | dq: Int | dr: Int {
@@ -52,4 +43,4 @@ pub fn Edge.undirected(self) -> Edge {
   if @direction is :east | :north_east | :north_west { self } else { @reversed() }
 }
 
-pub fn Edge.has_headroom(self) -> Bool { has_headroom(@q, @r) }
+pub fn Edge.has_headroom(self) -> Bool { bounds.has_headroom(@q, @r) }

@@ -3,7 +3,8 @@ part proofs/patches
 
 import bytes { Bytes }
 import json { Json }
-import ./lattice { Direction, Edge, max_coordinate }
+import ./bounds
+import ./lattice { Direction, Edge }
 import ./problem { Problem }
 
 // The number of triangles along a patch's side. The largest patch fills most of the grid's range.
@@ -54,7 +55,7 @@ fn center_of(patch: PatchId, radius: Radius) -> (i128, i128) {
 // Whether all of a patch's cells are in range.
 pub fn is_in_range(patch: PatchId, radius: Radius) -> Bool {
   (q, r) = center_of(patch, radius)
-  reach = max_coordinate - radius
+  reach = bounds.max_coordinate - radius
   -reach <= q <= reach and -reach <= r <= reach
 }
 
@@ -62,7 +63,7 @@ pub fn is_in_range(patch: PatchId, radius: Radius) -> Bool {
 pub fn edges_in(patch: PatchId, radius: Radius) -> List<Edge> {
   spec is_whole = is_in_range(patch, radius)
   claim if is_whole {
-    every edge in result { lattice.is_in_range(edge.q, edge.r) }
+    every edge in result { bounds.is_in_range(edge.q, edge.r) }
   }
 
   claim if is_whole {

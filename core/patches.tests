@@ -1,3 +1,5 @@
+import ./bounds
+
 type SmallRadius = Int where 1 <= it <= 6
 
 test "a patch has a hexagon's worth of triangles and of border" (
@@ -38,10 +40,10 @@ test "a patch at the rim is in range just if all of its triangles are" {
   (q, r) = each((1, 0), (-1, 0), (0, 1), (0, -1), (1, 1), (-1, 1))
   var answers = Set<Bool>()
   for inward in 0..16 {
-    reach = max_coordinate - inward
+    reach = bounds.max_coordinate - inward
     patch = patch_of(Edge { q: q * reach, r: r * reach, direction: :east }, radius)
     for near in patch.neighbors() {
-      is_whole = edges_in(near, radius).all(edge => lattice.is_in_range(edge.q, edge.r))
+      is_whole = edges_in(near, radius).all(edge => bounds.is_in_range(edge.q, edge.r))
       expect is_in_range(near, radius) == is_whole
       answers.add(is_whole)
     }

@@ -110,7 +110,7 @@ fn Segment.bounds(self) -> Rect { Rect(@from, @to) }
 
 fn Segment.length(self) -> Size {
   F64(@to.x - @from.x).hypot(F64(@to.y - @from.y)).round().to_int()
-    else panic("its ends are in reach")
+    else panic("its ends are exact spots")
 }
 
 // The spot counts as a hair to the east, and a far smaller one to the north, as it does for a cell.

@@ -1,10 +1,12 @@
 // Finds the cell under a spot, and the cells of an area, by spreading out from one cell.
 part of quadgrid
 
+import ./bounds
+
 // Starts near a spot, and crosses every side that the spot is beyond. Taking just one such side at
 // a time could go in circles.
 fn Grid.find_cell(edit self, spot: Spot) -> CellId {
-  proved require spot.is_in_reach()
+  proved require spot.is_exact()
   claim result.is_in_reach() and mesh.is_cell(@pairing(), result)
   claim @covers(@corners_of(result), spot)
   claim @is_like(old self)
@@ -40,7 +42,7 @@ fn Grid.cells_of(edit self, area: Area, max_cells: Size) -> List<Cell> fails Pro
   claim @is_like(old self)
 
   spots = area.outermost()
-  if not spots.all(spot => spot.is_in_reach()) { fail :out_of_range }
+  if not spots.all(spot => spot.is_exact()) { fail :out_of_range }
   @relaxation.trim(@cache_limit)
   @check_rim(area, spots)
   if area.is_too_long(max_cells) or area.fewest_cells(@drift()) > max_cells { fail :too_large }
@@ -55,13 +57,13 @@ const rim_visits = 2000
 // Refuses an area that reaches out of range, before its size is known. The rim is ragged, so that
 // can happen between outermost spots that are in range.
 fn Grid.check_rim(edit self, area: Area, outermost: [Spot]) fails Problem {
-  proved require every spot in outermost { spot.is_in_reach() }
+  proved require every spot in outermost { spot.is_exact() }
   claim @is_like(old self)
 
   var starts = List<CellId>()
   for spot in outermost {
     vertex = geometry.vertex_near(spot)
-    if max(vertex.q.abs(), vertex.r.abs()) + @drift() < lattice.max_coordinate { continue }
+    if max(vertex.q.abs(), vertex.r.abs()) + @drift() < bounds.max_coordinate { continue }
     id = @find_cell(spot)
     @check_cell(id)
     starts.push(id)

@@ -164,7 +164,7 @@ spec fn piece_of(pairing: Pairing, cell: CellId, spot: Spot) -> Edge {
 }
 
 pub proof fn at_first_one_has_it(pairing: Pairing, spot: Spot) {
-  require spot.is_in_reach()
+  require spot.is_exact()
   claim any cell: CellId {
     is_near(cell, spot, 1) and mesh.is_cell(pairing, cell) and has_at_first(pairing, cell, spot)
   }

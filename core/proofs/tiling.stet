@@ -3,9 +3,9 @@
 // That's so before any nudge, and the rest is an induction over turns. In one turn the corners of
 // one site move, and no cell has two of those. The ring of cells around such a corner keeps its
 // outer sides, and each stays convex, so as many of them have a spot afterward as did before.
+import ../bounds
 import ../geometry { Spot, encloses, home, is_convex }
 import ../ids { CellId, CornerId, Side }
-import ../lattice
 import ../mesh
 import ../pairing { Pairing }
 import ../recipe { Recipe }
@@ -33,7 +33,7 @@ pub proof fn cells_never_overlap(recipe: Recipe, one: CellId, other: CellId, spo
 }
 
 pub proof fn cells_leave_no_gap(recipe: Recipe, spot: Spot) {
-  require spot.is_in_reach()
+  require spot.is_exact()
   claim any cell: CellId {
     is_near(cell, spot, 24 * recipe.last_round() + 1)
       and mesh.is_cell(recipe.pairing, cell)
@@ -50,7 +50,7 @@ pub proof fn cells_leave_no_gap(recipe: Recipe, spot: Spot) {
 
 // Once a cell is found to have a spot, no other has, and the cell isn't far from the spot.
 pub proof fn owner_is_the_only_one(recipe: Recipe, owner: CellId, spot: Spot) {
-  require spot.is_in_reach()
+  require spot.is_exact()
   require owner.is_in_reach(), mesh.is_cell(recipe.pairing, owner), has_spot(recipe, owner, spot)
   claim every other: CellId {
     if other.is_in_reach()
@@ -235,7 +235,7 @@ fn ring_around(pairing: Pairing, corner: CornerId) -> List<Side> {
   claim never panics except ["deep recursion"]
   claim terminates
 
-  if lattice.has_headroom(corner.q, corner.r) { mesh.sides_from(pairing, corner) } else { [] }
+  if bounds.has_headroom(corner.q, corner.r) { mesh.sides_from(pairing, corner) } else { [] }
 }
 
 spec fn owners(recipe: Recipe, ring: [Side], time: Time, spot: Spot) -> Int {
@@ -404,7 +404,7 @@ proof fn no_two_have_it(recipe: Recipe, one: CellId, other: CellId, time: Time, 
 }
 
 proof fn one_has_it(recipe: Recipe, time: Time, spot: Spot) {
-  require spot.is_in_reach()
+  require spot.is_exact()
   decreases time
   claim any cell: CellId {
     is_near(cell, spot, 4 * time + 1) and is_owner(recipe, cell, time, spot)
@@ -438,7 +438,7 @@ proof fn one_has_it(recipe: Recipe, time: Time, spot: Spot) {
 }
 
 proof fn a_teammate_has_it_next(recipe: Recipe, earlier: CellId, time: Time, spot: Spot) {
-  require spot.is_in_reach(), time > 0
+  require spot.is_exact(), time > 0
   require is_near(earlier, spot, 4 * time - 3), is_owner(recipe, earlier, time - 1, spot)
   claim any cell: CellId {
     is_near(cell, spot, 4 * time + 1) and is_owner(recipe, cell, time, spot)
