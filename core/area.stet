@@ -33,6 +33,10 @@ pub fn Area.outermost(self) -> List<Spot> {
   }
 }
 
+// How many units long any outline may be, and how many more for each cell that's allowed.
+const base_length = 4000
+const length_per_cell = 8
+
 // A thin area has few cells for its length, and each is slow to make, so that length is limited.
 pub fn Area.is_too_long(self, max_cells: Size) -> Bool {
   length = match self {
@@ -41,7 +45,7 @@ pub fn Area.is_too_long(self, max_cells: Size) -> Bool {
     :plot(plot) => plot.length
   }
 
-  length > (4000 + 8 * i128(max_cells)) * ticks_per_unit
+  length > (base_length + length_per_cell * i128(max_cells)) * ticks_per_unit
 }
 
 // A number of cells that the area surely has, if no point of a cell is more than `drift` steps of

@@ -33,6 +33,8 @@ fn Grid.find_cell(edit self, spot: Spot) -> CellId {
   }
 }
 
+// An area is refused as out of range before it's refused as too large, and the quick tests of each
+// come first. The one exception is a cell out of range that only the full search would come to.
 fn Grid.cells_of(edit self, area: Area, max_cells: Size) -> List<Cell> fails Problem {
   claim if succeeds { @are_true_cells(result) and result.size <= max_cells }
   claim if succeeds and area is :window(window) and window.has(window.corners()[0]) {
@@ -41,62 +43,72 @@ fn Grid.cells_of(edit self, area: Area, max_cells: Size) -> List<Cell> fails Pro
 
   claim @is_like(old self)
 
-  spots = area.outermost()
-  if not spots.all(spot => spot.is_exact()) { fail :out_of_range }
+  outermost = area.outermost()
+  if not outermost.all(spot => spot.is_exact()) { fail :out_of_range }
   @relaxation.trim(@cache_limit)
-  @check_rim(area, spots)
-  if area.is_too_long(max_cells) or area.fewest_cells(@drift()) > max_cells { fail :too_large }
-  spot = spots.first() else return []
-  cells = @spread(area, [@find_cell(spot)], max_cells, none) else fail :too_large
-  cells.sorted_by(cell => ids.order_of(cell.id))
+  if @leaves_range(area, outermost) { fail :out_of_range }
+  if area.is_too_long(max_cells) { fail :too_large }
+  if area.fewest_cells(@drift()) > max_cells { fail :too_large }
+  spot = outermost.first() else return []
+  @spread(area, @find_cell(spot), max_cells).sorted_by(cell => ids.order_of(cell.id))
 }
 
-// How many cells are tried at the rim. Trying all those along a huge area wouldn't be prompt.
-const rim_visits = 2000
-
-// Refuses an area that reaches out of range, before its size is known. The rim is ragged, so that
-// can happen between outermost spots that are in range.
-fn Grid.check_rim(edit self, area: Area, outermost: [Spot]) fails Problem {
-  proved require every spot in outermost { spot.is_exact() }
-  claim @is_like(old self)
-
-  var starts = List<CellId>()
-  for spot in outermost {
-    vertex = geometry.vertex_near(spot)
-    if max(vertex.q.abs(), vertex.r.abs()) + @drift() < bounds.max_coordinate { continue }
-    id = @find_cell(spot)
-    @check_cell(id)
-    starts.push(id)
-  }
-
-  _ = @spread(area, starts, rim_visits, rim_visits)
+// Whether a spot is so far out that its cell could be on the rim of the range, or beyond it.
+fn Grid.may_be_at_rim(self, spot: Spot) -> Bool {
+  vertex = geometry.vertex_near(spot)
+  max(vertex.q.abs(), vertex.r.abs()) + @drift() >= bounds.max_coordinate
 }
 
 // How many steps of the lattice a cell's vertex can be from any of the cell's points, or from the
 // vertex nearest to one. This rounds up the bound in `tiling.owner_is_the_only_one`.
 fn Grid.drift(self) -> Int { 24 * @recipe().last_round() + 2 }
 
-// Visits the starts, and crosses each side that may touch the area. Gives the cells that the area
-// gets, or none if that would go over a limit.
-fn Grid.spread(
-  edit self,
-  area: Area,
-  starts: [CellId],
-  max_cells: Size,
-  max_visits: Size?,
-) -> List<Cell>? fails Problem {
-  proved require every id in starts { @is_searchable(id) }
-  claim if succeeds and result is some(cells) { @are_true_cells(cells) and cells.size <= max_cells }
-  claim if succeeds and result is some(cells) and area is :window(window) {
-    if @starts_in(window, starts) { @fills(window, cells) }
+// How many cells are tried at the rim. Trying all those along a huge area wouldn't be prompt.
+const rim_visits = 2000
+
+// Whether one of an area's outermost spots is out of range, or a cell that it gets near those is.
+// The rim is ragged, so that can happen between outermost spots that are in range.
+fn Grid.leaves_range(edit self, area: Area, outermost: [Spot]) -> Bool {
+  proved require every spot in outermost { spot.is_exact() }
+  claim @is_like(old self)
+
+  var reached = Set<CellId>(), visited = 0
+  for spot in outermost {
+    invariant @is_like(old self) and every each in reached { @is_searchable(each) }
+
+    if not @may_be_at_rim(spot) { continue }
+    id = @find_cell(spot)
+    if not id.is_in_range() { return true }
+    reached.add(id)
+  }
+
+  while visited < min(reached.size, rim_visits) {
+    invariant @is_like(old self) and every each in reached { @is_searchable(each) }
+
+    id = reached.key_at(visited)
+    if @visit(area, id, edit reached) and not id.is_in_range() { return true }
+    visited += 1
+    @trim_midway(visited)
+  }
+
+  false
+}
+
+// Gives the cells that an area gets, by visiting all that can be reached from one. It stops at the
+// first that's out of range, or is one too many.
+fn Grid.spread(edit self, area: Area, start: CellId, max_cells: Size) -> List<Cell> fails Problem {
+  proved require @is_searchable(start)
+  claim if succeeds { @are_true_cells(result) and result.size <= max_cells }
+  claim if succeeds and area is :window(window) and @starts_in(window, start) {
+    @fills(window, result)
   }
 
   claim @is_like(old self)
 
-  var reached = Set.of(starts), visited = 0, found = List<Cell>()
+  var reached = Set.of([start]), visited = 0, found = List<Cell>()
   while visited < reached.size {
     invariant @is_like(old self) and every each in reached { @is_searchable(each) }
-    invariant 0 <= visited <= reached.size and every each in starts { reached.has(each) }
+    invariant 0 <= visited <= reached.size and reached.has(start)
     invariant @are_true_cells(found) and found.size <= max_cells
     invariant every cell in found { reached.position(cell.id) is some(at) and at < visited }
     invariant if area is :window(window) {
@@ -108,69 +120,73 @@ fn Grid.spread(
       }
     }
 
-    if max_visits == visited { return none }
     id = reached.key_at(visited)
-    if not id.is_in_reach() { panic("the search stays near its area") }
-    spots = @spots(mesh.corners(@pairing(), id))
-    proof cells_stay_convex(@recipe(), id, @corners_of(id))
-    if area.gets(spots) {
+    if @visit(area, id, edit reached) {
       if not id.is_in_range() { fail :out_of_range }
-      if found.size == max_cells { return none }
+      if found.size == max_cells { fail :too_large }
       found.push(@make_cell(id))
-    }
-
-    spec before = reached
-    for index in 0..4 {
-      invariant every each in reached { @is_searchable(each) }
-      invariant before.size <= reached.size
-        and every at in 0..before.size { reached.key_at(at) == before.key_at(at) }
-      invariant if area is :window(window) {
-        every done in 0..index {
-          if @view(window).is_near(id.side(done)) {
-            reached.has(mesh.across(@pairing(), id.side(done)).cell)
-          }
-        }
-      }
-
-      proof mesh.crossing_back_returns(@pairing(), id.side(index))
-      if area.touches(Rect(spots[index], spots[(index + 1) % 4])) {
-        reached.add(mesh.across(@pairing(), id.side(index)).cell)
-      }
     }
 
     visited += 1
     @trim_midway(visited)
   }
 
-  proof if area is :window(window) and @starts_in(window, starts) {
-    windows.search_misses_no_spot(@view(window), reached, starts[0], window.corners()[0])
+  proof if area is :window(window) and @starts_in(window, start) {
+    windows.search_misses_no_spot(@view(window), reached, start, window.corners()[0])
   }
 
   found
 }
 
+// One step of a search. It reaches across each side of a cell that may touch the area, and says
+// whether the area gets that cell.
+fn Grid.visit(edit self, area: Area, id: CellId, edit reached: Set<CellId>) -> Bool {
+  proved require @is_searchable(id), every each in reached { @is_searchable(each) }
+  claim every each in reached { @is_searchable(each) }
+  claim begins_with(reached, old reached)
+  claim if area is :window(window) { @view(window).is_explored(id, reached) }
+  claim if area is :window(window) and @view(window).shows(id) { result }
+  claim @is_like(old self)
+
+  if not id.is_in_reach() { panic("the search stays near its area") }
+  spots = @spots(mesh.corners(@pairing(), id))
+  for index in 0..4 {
+    invariant every each in reached { @is_searchable(each) }
+    invariant begins_with(reached, old reached)
+    invariant if area is :window(window) {
+      every done in 0..index {
+        if @view(window).is_near(id.side(done)) {
+          reached.has(mesh.across(@pairing(), id.side(done)).cell)
+        }
+      }
+    }
+
+    proof mesh.crossing_back_returns(@pairing(), id.side(index))
+    if area.touches(Rect(spots[index], spots[(index + 1) % 4])) {
+      reached.add(mesh.across(@pairing(), id.side(index)).cell)
+    }
+  }
+
+  proof cells_stay_convex(@recipe(), id, @corners_of(id))
+  area.gets(spots)
+}
+
+// The claims above are written in these terms.
+
+// Whether a set has all of an earlier one's cells, in the same places.
+spec fn begins_with(reached: Set<CellId>, earlier: Set<CellId>) -> Bool {
+  earlier.size <= reached.size
+    and every at in 0..earlier.size { reached.key_at(at) == earlier.key_at(at) }
+}
+
+spec fn Grid.starts_in(self, window: Rect, start: CellId) -> Bool {
+  corner = window.corners()[0]
+  window.has(corner) and tiling.has_spot(@recipe(), start, corner)
+}
+
 // Whether a cell is one of the grid's, or would be if the range were wider.
 spec fn Grid.is_searchable(self, id: CellId) -> Bool {
   id.has_headroom() and mesh.is_cell(@pairing(), id)
-}
-
-// Whether some cells are the grid's own, and each comes once.
-spec fn Grid.are_true_cells(self, cells: [Cell]) -> Bool {
-  cells.all_distinct(cell => cell.id) and every cell in cells { @is_true_to(cell) }
-}
-
-// Whether each spot of a window is in one of some cells.
-spec fn Grid.fills(self, window: Rect, cells: [Cell]) -> Bool {
-  every spot: Spot {
-    if window.has(spot) {
-      any cell in cells { tiling.has_spot(@recipe(), cell.id, spot) }
-    }
-  }
-}
-
-spec fn Grid.starts_in(self, window: Rect, starts: [CellId]) -> Bool {
-  corner = window.corners()[0]
-  starts.size > 0 and window.has(corner) and tiling.has_spot(@recipe(), starts[0], corner)
 }
 
 spec fn Grid.view(self, window: Rect) -> View { View { recipe: @recipe(), window } }

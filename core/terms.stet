@@ -74,3 +74,17 @@ spec fn Grid.exit_after(self, start: Side, steps: Int) -> Side {
 spec fn Grid.stays_in_range(self, start: Side, cell_count: Int) -> Bool {
   every steps in 0..cell_count { @exit_after(start, steps).cell.is_in_range() }
 }
+
+// Whether some cells are the grid's own, and each comes once.
+spec fn Grid.are_true_cells(self, cells: [Cell]) -> Bool {
+  cells.all_distinct(cell => cell.id) and every cell in cells { @is_true_to(cell) }
+}
+
+// Whether each spot of a window is in one of some cells.
+spec fn Grid.fills(self, window: Rect, cells: [Cell]) -> Bool {
+  every spot: Spot {
+    if window.has(spot) {
+      any cell in cells { tiling.has_spot(@recipe(), cell.id, spot) }
+    }
+  }
+}
