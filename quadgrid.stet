@@ -6,7 +6,7 @@
 
 pub module
 
-part core/cells, core/laws, core/pieces, core/proofs/rows, core/search, core/terms
+part core/cache, core/cells, core/laws, core/pieces, core/proofs/rows, core/search, core/terms
 
 import ./core/area { Area }
 import ./core/batches
@@ -72,7 +72,12 @@ pub data Piece { cells: List<CellId>, outer: Loop, holes: List<Loop> }
 pub data Loop { sides: List<Side>, points: List<Point> }
 
 // The methods that give positions edit the grid, but only to remember their work.
-pub type Grid { relaxation: Relaxation, cache_limit: Size }
+pub type Grid {
+  relaxation: Relaxation,
+  cache_limit: Size,
+  // How many corners it had after the first job since any were forgotten. See core/cache.stet.
+  size_after_first_job: Size? = none,
+}
 
 pub fn Grid.new(seed: Int, options: Options = Options {}) -> Grid {
   Options { patch_radius, rounds, cache_limit, pixels_per_unit } = options
@@ -95,7 +100,7 @@ pub fn Grid.cell(edit self, id: CellId) -> Cell fails Problem {
   claim @is_like(old self)
 
   @check_cell(id)
-  @relaxation.trim(@cache_limit)
+  @trim_cache()
   @make_cell(id)
 }
 
@@ -117,7 +122,7 @@ pub fn Grid.patch(edit self, id: PatchId) -> List<Cell> fails Problem {
   claim @is_like(old self)
 
   if not patches.is_in_range(id, @pairing().radius) { fail :out_of_range }
-  @relaxation.trim(@cache_limit)
+  @trim_cache()
   var cells = List<Cell>()
   cell_ids = mesh.cells_in(@pairing(), id)
   for done, cell_id in cell_ids {
@@ -147,7 +152,7 @@ pub fn Grid.cell_at(edit self, point: Point) -> Cell fails Problem {
   claim @is_like(old self)
 
   spot = to_spot(point) else fail :out_of_range
-  @relaxation.trim(@cache_limit)
+  @trim_cache()
   id = @find_cell(spot)
   proof tiling.owner_is_the_only_one(@recipe(), id, spot)
   @check_cell(id)
@@ -345,10 +350,4 @@ pub fn Grid.pieces(edit self, cells: [CellId]) -> List<Piece> fails Problem {
   for id in chosen { @check_cell(id) }
   prove every id: CellId { chosen.keys().has(id) == cells.has(id) }
   @make_pieces(chosen)
-}
-
-// A thin area leaves dozens of partly nudged corners for each step along it, so a long one has to
-// forget as it goes. A solid area adds about one for each step, and so keeps them all.
-fn Grid.trim_midway(edit self, steps: Size) {
-  if steps % 1024 == 0 { @relaxation.trim(max(@cache_limit, 2 * steps)) }
 }

@@ -82,3 +82,35 @@ test "the borders of one long piece that's full of holes forget as they go" {
   expect forgets.pieces(cells) == keeps.pieces(cells)
   expect known_after(forgets, 0).size < known_after(keeps, 0).size / 2
 }
+
+test "trimming forgets corners only when there are too many beyond the first job's" {
+  var grid = Grid(1, Options { patch_radius: 2, rounds: 2 })
+  for pass in 1..=2 {
+    _ = grid.relaxation.place(CornerId { q: 0, r: 0, site: :vertex })
+    first = grid.relaxation.size()
+    grid.trim_to(0)
+    expect grid.relaxation.size() == first
+
+    _ = grid.relaxation.place(CornerId { q: 99 * pass, r: 0, site: :vertex })
+    both = grid.relaxation.size()
+    grid.trim_to(both - first)
+    expect grid.relaxation.size() == both
+    grid.trim_to(both - first - 1)
+    expect 0 < grid.relaxation.size() <= both - first - 1
+  }
+}
+
+test "trimming keeps the finished corners if they all fit, and otherwise none" {
+  var grid = Grid(1, Options { patch_radius: 2, rounds: 2 })
+  for q in [0, 99] {
+    grid.trim_to(0)
+    _ = grid.relaxation.place(CornerId { q, r: 0, site: :east_edge })
+  }
+
+  finished = known_after(grid, 2)
+  var tight = copy grid
+  tight.trim_to(finished.size - 1)
+  expect tight.relaxation.size() == 0
+  grid.trim_to(finished.size)
+  expect known_after(grid, 0) == finished
+}

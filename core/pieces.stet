@@ -18,7 +18,7 @@ fn Grid.make_pieces(edit self, chosen: Set<CellId>) -> List<Piece> {
   var pieces = List<Piece>()
   groups = borders.pieces_of(@pairing(), chosen)
   unplaced_pieces = find_loops(@pairing(), groups)
-  places = @place_starts(unplaced_pieces)
+  places = @place_in_batches(corners_on_loops(@pairing(), unplaced_pieces))
   for done, unplaced in unplaced_pieces {
     invariant pieces.size == done
     invariant every at, piece in pieces {
@@ -75,27 +75,16 @@ fn find_loops(pairing: Pairing, groups: [List<CellId>]) -> List<UnplacedPiece> {
   unplaced_pieces
 }
 
-// Where the sides of all the pieces' loops start. Taken in the pieces' order, a wide map's corners
-// would be forgotten between one row and the next, so they go in batches that lie close together.
-fn Grid.place_starts(edit self, unplaced_pieces: [UnplacedPiece]) -> Map<CornerId, Spot> {
-  claim are_true_places(@recipe(), result)
-  claim @is_like(old self)
-
-  var starts = List<CornerId>(), places = Map<CornerId, Spot>()
+// The corners where the sides of all the pieces' loops start.
+fn corners_on_loops(pairing: Pairing, unplaced_pieces: [UnplacedPiece]) -> List<CornerId> {
+  var starts = List<CornerId>()
   for unplaced in unplaced_pieces {
     for sides in unplaced.loops {
-      starts.extend(sides.map(side => borders.start_of(@pairing(), side)))
+      starts.extend(sides.map(side => borders.start_of(pairing, side)))
     }
   }
 
-  // A corner depends on those within about three units for each round. A batch is wider than that,
-  // so that little of its work is for its surroundings, which may be forgotten after it.
-  for batch in batches.split(starts, 8 * (@recipe().last_round() + 3)) {
-    @relaxation.trim(@cache_limit)
-    for corner in batch { places[corner] = @relaxation.place(corner) }
-  }
-
-  places
+  starts
 }
 
 fn make_piece(recipe: Recipe, unplaced: UnplacedPiece, places: Map<CornerId, Spot>) -> Piece {
@@ -122,11 +111,6 @@ fn make_piece(recipe: Recipe, unplaced: UnplacedPiece, places: Map<CornerId, Spo
 }
 
 // The claims about pieces are written in these terms.
-
-spec fn are_true_places(recipe: Recipe, places: Map<CornerId, Spot>) -> Bool {
-  opaque
-  every corner, spot in places { spot == place_of(recipe, corner) }
-}
 
 spec fn Piece.times_walked(self, side: Side) -> Int {
   opaque

@@ -17,29 +17,23 @@ type Fan = List<[CornerId; 3]>
 // spots[n] is where a corner is after n rounds.
 type Track { fan: Fan, spots: List<Spot> }
 
-pub type Relaxation {
-  pub readonly recipe: Recipe,
-  tracks: Map<CornerId, Track>,
-  // How many corners were remembered after the first job since any were forgotten, or 0 until then.
-  base_size: Size = 0,
-}
+pub type Relaxation { pub readonly recipe: Recipe, tracks: Map<CornerId, Track> }
   // What's remembered is what would be worked out afresh.
   claim every corner, track in @tracks { is_track_of(@recipe, corner, track) }
 
 pub fn Relaxation.new(recipe: Recipe) -> Relaxation { Relaxation { recipe, tracks: Map() } }
 
-// Call this between jobs. Once more than `limit` corners have been added, it keeps at most that
-// many. The next job's don't count as added, or a job that needs more than the limit would have to
-// start from nothing every time.
-pub fn Relaxation.trim(edit self, limit: Size) {
-  if @base_size == 0 { @base_size = @tracks.size }
-  if @tracks.size - @base_size <= limit { return }
+// How many corners are remembered, finished or not.
+pub fn Relaxation.size(self) -> Size { @tracks.size }
+
+// Forgets some corners. cache.stet decides when.
+pub fn Relaxation.keep_at_most(edit self, limit: Size) {
+  require limit < @size()
 
   // A finished corner took a thousand or so that have had fewer rounds, so those go first.
   lengths = @tracks.map((_, track) => track.spots.size).sorted()
   longest_dropped = lengths[lengths.size - 1 - limit]
   @tracks.retain((_, track) => track.spots.size > longest_dropped)
-  @base_size = 0
 }
 
 // Where a corner ends up.

@@ -43,35 +43,3 @@ test "tracing on demand gives what sweeping a large mesh does" {
     }
   }
 }
-
-test "trimming forgets corners only when there are too many beyond the first job's" {
-  var relaxation = Relaxation(Recipe { pairing: Pairing { seed: 1, radius: 2 }, rounds: 2 })
-  for pass in 1..=2 {
-    _ = relaxation.place(CornerId { q: 0, r: 0, site: :vertex })
-    first = relaxation.tracks.size
-    relaxation.trim(0)
-    expect relaxation.tracks.size == first
-
-    _ = relaxation.place(CornerId { q: 99 * pass, r: 0, site: :vertex })
-    both = relaxation.tracks.size
-    relaxation.trim(both - first)
-    expect relaxation.tracks.size == both
-    relaxation.trim(both - first - 1)
-    expect 0 < relaxation.tracks.size <= both - first - 1
-  }
-}
-
-test "trimming keeps the finished corners if they all fit, and otherwise none" {
-  var relaxation = Relaxation(Recipe { pairing: Pairing { seed: 1, radius: 2 }, rounds: 2 })
-  for q in [0, 99] {
-    relaxation.trim(0)
-    _ = relaxation.place(CornerId { q, r: 0, site: :east_edge })
-  }
-
-  finished = known_after(relaxation, 2)
-  var tight = copy relaxation
-  tight.trim(finished.size - 1)
-  expect tight.tracks.is_empty()
-  relaxation.trim(finished.size)
-  expect known_after(relaxation, 0) == finished
-}

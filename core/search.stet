@@ -45,7 +45,7 @@ fn Grid.cells_of(edit self, area: Area, max_cells: Size) -> List<Cell> fails Pro
 
   outermost = area.outermost()
   if not outermost.all(spot => spot.is_exact()) { fail :out_of_range }
-  @relaxation.trim(@cache_limit)
+  @trim_cache()
   if @leaves_range(area, outermost) { fail :out_of_range }
   if area.is_too_long(max_cells) { fail :too_large }
   if area.fewest_cells(@drift()) > max_cells { fail :too_large }
@@ -88,7 +88,7 @@ fn Grid.leaves_range(edit self, area: Area, outermost: [Spot]) -> Bool {
     id = reached.key_at(visited)
     if @visit(area, id, edit reached) and not id.is_in_range() { return true }
     visited += 1
-    @trim_midway(visited)
+    @trim_during_search(visited)
   }
 
   false
@@ -128,7 +128,7 @@ fn Grid.spread(edit self, area: Area, start: CellId, max_cells: Size) -> List<Ce
     }
 
     visited += 1
-    @trim_midway(visited)
+    @trim_during_search(visited)
   }
 
   proof if area is :window(window) and @starts_in(window, start) {
