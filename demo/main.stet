@@ -43,19 +43,34 @@ const gate = [
 const picture_reach = 19.0
 const town_radius = 10.0
 
+// Every lot within `crowded_radius` has a house, and they thin out to none over `thinning_width`.
+const crowded_radius = 4.0
+const thinning_width = 12.0
+
+// A road goes up to `road_reach` cells each way from where it starts.
+const road_count = 4
+const road_reach = 80
+
+// Neither the picture nor the town has this many cells.
+const max_cells = 2000
+
+// The picture gives coordinates to this many decimal places.
+const decimals = 3
+
 const greens = ["#a9c97f", "#9cc074", "#b4d08a"]
 
 // Patches that touch get different greens.
 fn green_of(patch: PatchId) -> Str { greens[(patch.q - patch.r).floor_mod(3)] }
 
 fn coordinates(points: [Point]) -> Text {
-  points.map(point => "{point.x.to_fixed(3)},{(-point.y).to_fixed(3)}").join(" ")
+  points.map(point => "{point.x.to_fixed(decimals)},{(-point.y).to_fixed(decimals)}").join(" ")
 }
 
 // A shape with its corners rounded as `coordinates` rounds them.
 fn as_drawn(quad: Quad) -> Quad {
+  scale = F64(10.0).powi(decimals)
   var drawn = quad
-  for edit corner in drawn.corners { corner = (corner * 1000.0).map(F64.round) / 1000.0 }
+  for edit corner in drawn.corners { corner = (corner * scale).map(F64.round) / scale }
   drawn
 }
 
@@ -90,18 +105,21 @@ fn is_beyond_a_side(quad: Quad, other: Quad) -> Bool {
 }
 
 // A roof is compared as it's drawn, since rounding can put one that's barely clear under the wall.
-fn has_room_for_house(walls: [Shape], lot: Quad) -> Bool {
+fn is_roof_clear(walls: [Shape], lot: Quad) -> Bool {
   drawn = walls.map(shape => Shape { ..shape, quad: as_drawn(shape.quad) })
-  is_clear_of(walls, bent(path, lot))
-    and roof.all(block => is_clear_of(drawn, as_drawn(bent(block, lot))))
+  roof.all(block => is_clear_of(drawn, as_drawn(bent(block, lot))))
 }
+
+// A path only has to stay open, and one that the wall grazes after rounding still is. So it's
+// compared as it lies.
+fn is_path_clear(walls: [Shape], lot: Quad) -> Bool { is_clear_of(walls, bent(path, lot)) }
 
 // Both ends of each piece of road, along a few rows that cross the given cells.
 fn lay_roads(grid: Grid, cells: [Cell], edit rng: Rng) -> Set<Side> {
   var ends = Set<Side>()
-  for cell in rng.sample(cells, 4) {
+  for cell in rng.sample(cells, road_count) {
     start = cell.id.side(rng.below(4))
-    for exit in grid.row(start, 80).exits + grid.row(start.opposite(), 80).exits {
+    for exit in grid.row(start, road_reach).exits + grid.row(start.opposite(), road_reach).exits {
       ends.extend([exit, exit.opposite()])
     }
   }
@@ -109,78 +127,109 @@ fn lay_roads(grid: Grid, cells: [Cell], edit rng: Rng) -> Set<Side> {
   ends
 }
 
-fn has_road(roads: Set<Side>, cell: CellId) -> Bool {
-  roads.has(cell.side(0)) or roads.has(cell.side(1))
-}
-
-// Whether a cell is neither on a road nor beside one.
-fn is_remote(grid: Grid, roads: Set<Side>, cell: CellId) -> Bool {
-  not grid.neighbors(cell).any(neighbor => has_road(roads, neighbor))
-}
-
-fn draw_tile(
-  edit shapes: List<Shape>,
-  edit grid: Grid,
-  roads: Set<Side>,
-  walls: [Shape],
-  cell: Cell,
-  edit rng: Rng,
-) {
-  ring = grid.cells_around(cell.corners[0])
-  neighbors = grid.neighbors(cell.id)
-  fronts = [0, 1, 2, 3].filter(index => has_road(roads, neighbors[index]))
-  if has_road(roads, cell.id) {
-    for index in 0..2 {
-      if roads.has(cell.id.side(index)) { draw(edit shapes, road, cell.quad.turned(index)) }
-    }
-  } else if not fronts.is_empty() {
-    // Houses thin out away from the middle, and face a road in a way that's clear of the wall.
-    if rng.float() * 12.0 + 4.0 <= cell.quad.center().length() { return }
-    lots = fronts.map(index => cell.quad.turned(index))
-    lot = lots.first_where(quad => has_room_for_house(walls, quad)) else return
-    draw(edit shapes, [path], lot)
-    draw(edit shapes, roof, lot)
-  } else if ring.all(other => is_remote(grid, roads, other)) {
-    // A pond takes up the whole ring, so it's left out if the wall touches any part of it.
-    if ring.size == 6
-        and ring.all(other => is_clear_of(walls, bent(pond[0], grid.cell(other).quad))) {
-      draw(edit shapes, pond, cell.quad)
-    }
-
-    if ring.size == 4 { draw(edit shapes, field, cell.quad) }
-  }
-}
-
 // A disc may have a stray cell that touches it only by a corner, and that stays outside the wall.
 fn find_town(edit grid: Grid) -> Piece {
-  cells = grid.disc(vec2(0.0, 0.0), town_radius, 1000).map(cell => cell.id)
+  cells = grid.disc(vec2(0.0, 0.0), town_radius, max_cells).map(cell => cell.id)
   grid.pieces(cells).max_by(piece => piece.cells.size) else panic("the disc has cells")
 }
 
-fn draw_wall(edit grid: Grid, town: Piece, roads: Set<Side>) -> List<Shape> {
-  var walls = List<Shape>(), gates = List<Shape>()
-  for side in town.outer.sides {
-    quad = grid.cell(side.cell).quad.turned(side.index)
-    if roads.has(side) { draw(edit gates, gate, quad) } else { draw(edit walls, wall, quad) }
-  }
+// The roads come first, and then the wall, with its gates. All else has to fit around those.
+type Village { grid: Grid, rng: Rng, roads: Set<Side>, walls: List<Shape> = [] }
 
-  walls + gates
-}
-
-fn village(seed: Int) -> Html {
+// A village that has its roads, and no wall yet.
+fn Village.new(seed: Int) -> Village {
   var grid = Grid(seed, Options { patch_radius: 3 }), rng = random.new(seed)
   middle_cells = grid.patch(PatchId { q: 0, r: 0 })
   roads = lay_roads(grid, middle_cells, edit rng)
-  town = find_town(edit grid)
-  walls = draw_wall(edit grid, town, roads)
-  corner = vec2(picture_reach, picture_reach)
-  var ground = List<Shape>(), tiles = List<Shape>()
-  for cell in grid.window(-corner, corner, 2000) {
-    ground.push(Shape { color: green_of(grid.patch_of(cell.id)), quad: cell.quad })
-    draw_tile(edit tiles, edit grid, roads, walls, cell, edit rng)
+  Village { grid, rng, roads }
+}
+
+fn Village.build_wall(edit self) {
+  var walls = List<Shape>(), gates = List<Shape>()
+  for side in find_town(edit @grid).outer.sides {
+    quad = @grid.cell(side.cell).quad.turned(side.index)
+    if @roads.has(side) { draw(edit gates, gate, quad) } else { draw(edit walls, wall, quad) }
   }
 
-  view = "{-corner.x} {-corner.y} {2.0 * corner.x} {2.0 * corner.y}"
+  @walls = walls + gates
+}
+
+fn Village.has_road(self, cell: CellId) -> Bool {
+  @roads.has(cell.side(0)) or @roads.has(cell.side(1))
+}
+
+// The sides of a cell that have a road beyond them.
+fn Village.fronts_of(self, cell: CellId) -> List<Int> {
+  neighbors = @grid.neighbors(cell)
+  [0, 1, 2, 3].filter(index => @has_road(neighbors[index]))
+}
+
+// What a cell is for. The cells around a corner, away from the roads, share a pond or have fields.
+type LandUse = road | house | pond | field | grass
+
+const cells_in_a_pond = 6
+const cells_in_a_farm = 4
+
+fn Village.use_of(self, cell: Cell) -> LandUse {
+  if @has_road(cell.id) { return :road }
+  if not @fronts_of(cell.id).is_empty() { return :house }
+  ring = @grid.cells_around(cell.corners[0])
+  if ring.any(other => not @fronts_of(other).is_empty()) { return :grass }
+  if ring.size == cells_in_a_pond { return :pond }
+  if ring.size == cells_in_a_farm { :field } else { :grass }
+}
+
+fn Village.draw_roads(self, edit shapes: List<Shape>, cell: Cell) {
+  for index in 0..2 {
+    if @roads.has(cell.id.side(index)) { draw(edit shapes, road, cell.quad.turned(index)) }
+  }
+}
+
+// A house faces the first road that it can without touching the wall, or else is left out.
+fn Village.draw_house(edit self, edit shapes: List<Shape>, cell: Cell) {
+  if @rng.float() * thinning_width + crowded_radius <= cell.quad.center().length() { return }
+  lots = @fronts_of(cell.id).map(index => cell.quad.turned(index))
+  lot = lots.first_where(quad => is_path_clear(@walls, quad) and is_roof_clear(@walls, quad))
+    else return
+  draw(edit shapes, [path], lot)
+  draw(edit shapes, roof, lot)
+}
+
+// A pond takes up the whole ring, so it's left out if the wall touches any part of it.
+fn Village.draw_pond(edit self, edit shapes: List<Shape>, cell: Cell) {
+  for other in @grid.cells_around(cell.corners[0]) {
+    water = bent(pond[0], @grid.cell(other).quad)
+    if not is_clear_of(@walls, water) { return }
+  }
+
+  draw(edit shapes, pond, cell.quad)
+}
+
+// The picture's layers, from the bottom up.
+data Layers { ground: List<Shape>, tiles: List<Shape>, walls: List<Shape> }
+
+fn Village.layers(edit self) -> Layers {
+  corner = vec2(picture_reach, picture_reach)
+  var ground = List<Shape>(), tiles = List<Shape>()
+  for cell in @grid.window(-corner, corner, max_cells) {
+    ground.push(Shape { color: green_of(@grid.patch_of(cell.id)), quad: cell.quad })
+    match @use_of(cell) {
+      :road => @draw_roads(edit tiles, cell)
+      :house => @draw_house(edit tiles, cell)
+      :pond => @draw_pond(edit tiles, cell)
+      :field => draw(edit tiles, field, cell.quad)
+      :grass => {}
+    }
+  }
+
+  Layers { ground, tiles, walls: @walls }
+}
+
+fn picture_of(seed: Int) -> Html {
+  var village = Village(seed)
+  village.build_wall()
+  Layers { ground, tiles, walls } = village.layers()
+  view = "{-picture_reach} {-picture_reach} {2.0 * picture_reach} {2.0 * picture_reach}"
   """
     <svg xmlns="http://www.w3.org/2000/svg" width="950" height="950" viewBox="{view}">
     <g stroke="#6f9654" stroke-width="0.04">{ground.map(polygon)}</g>
@@ -200,6 +249,6 @@ fn main() -> u8 {
     return 2
   }
 
-  Console.print(village(number).text())
+  Console.print(picture_of(number).text())
   0
 }

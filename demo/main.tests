@@ -21,10 +21,10 @@ test "the demo refuses any arguments but one whole number" {
 }
 
 test "a village has roads, houses and fields, and depends on its seed" {
-  picture = village(7).text()
+  picture = picture_of(7).text()
   expect picture.starts_with("<svg") and picture.ends_with("</svg>")
   expect [road[0], roof[0], field[0]].all(block => picture.contains(block.color))
-  expect picture != village(8).text()
+  expect picture != picture_of(8).text()
 }
 
 // The shapes of one color, as they're read back from a picture.
@@ -48,7 +48,7 @@ fn covers(shapes: [Quad], point: Point) -> Bool {
 }
 
 test "the ground fills the picture, out to its edges" {
-  picture = village(each(7, 8)).text()
+  picture = picture_of(each(7, 8)).text()
   expect picture.contains(`viewBox="-19 -19 38 38"`)
   ground = greens.flat_map(green => shapes_in(picture, green))
   for at in 0..20 * 20 {
@@ -58,11 +58,11 @@ test "the ground fills the picture, out to its edges" {
 
 test "the wall goes all round the town, and is open just where a road passes" {
   seed = each(7, 8, 9)
-  picture = village(seed).text()
+  picture = picture_of(seed).text()
   paving = shapes_in(picture, road[0].color).filter(shape => shape.area() > 0.2)
   (walls, towers) = (shapes_in(picture, wall[0].color), shapes_in(picture, gate[0].color))
-  var grid = Grid(seed, Options { patch_radius: 3 }), gates = 0
-  points = find_town(edit grid).outer.points
+  var village = Village(seed), gates = 0
+  points = find_town(edit village.grid).outer.points
   for at, from in points {
     way = points[(at + 1) % points.size] - from
     is_gate = covers(paving, from + way * 0.5)
@@ -85,7 +85,7 @@ fn along_the_wall(picture: Str) -> List<Point> {
 }
 
 fn expect_wall_is_clear(seed: Int) {
-  picture = village(seed).text()
+  picture = picture_of(seed).text()
   ponds = shapes_in(picture, pond[0].color)
   paths = shapes_in(picture, path.color).filter(shape => shape.area() < 0.2)
   expect paths.size == shapes_in(picture, roof[0].color).size
@@ -106,7 +106,7 @@ test "towers that lean far out miss the roofs, the ponds and the paths" {
 }
 
 test "with seed 12, the wall leaves room for ponds and houses" {
-  picture = village(12).text()
+  picture = picture_of(12).text()
   expect picture.contains(pond[0].color) and picture.contains(roof[0].color)
 }
 
@@ -141,38 +141,36 @@ fn expect_roofs_are_clear(picture: Str) {
 }
 
 test "with seed 1, no wall or tower is on a roof, and the other houses stay" {
-  picture = village(1).text()
+  picture = picture_of(1).text()
   expect_roofs_are_clear(picture)
   expect shapes_in(picture, roof[0].color).size >= 132
 }
 
 test "no wall or tower is on a roof with any seed" (seed: Int) {
   set_time_limit(120s)
-  expect_roofs_are_clear(village(seed).text())
+  expect_roofs_are_clear(picture_of(seed).text())
 }
 
 test "no wall or tower is on a roof that's only clear until the picture is rounded" {
-  expect_roofs_are_clear(village(each(26, 154, 186)).text())
+  expect_roofs_are_clear(picture_of(each(26, 154, 186)).text())
 }
 
 test "every house that's clear of the wall is kept" {
   seed = each(1, 7, 12)
-  picture = village(seed).text()
+  picture = picture_of(seed).text()
   walls = shapes_in(picture, wall[0].color) + shapes_in(picture, gate[0].color)
 
   // These are the same village's tiles, as they'd be with no wall.
-  var grid = Grid(seed, Options { patch_radius: 3 }), rng = random.new(seed), tiles = List<Shape>()
-  middle_cells = grid.patch(PatchId { q: 0, r: 0 })
-  roads = lay_roads(grid, middle_cells, edit rng)
-  corner = vec2(picture_reach, picture_reach)
-  for cell in grid.window(-corner, corner, 2000) {
-    draw_tile(edit tiles, edit grid, roads, [], cell, edit rng)
-  }
-
+  var unwalled = Village(seed)
+  tiles = unwalled.layers().tiles
   for at, tile in tiles {
     if tile.color != roof[0].color { continue }
     path_and_roof = tiles[at - 1..at + 2]
     is_clear = path_and_roof.all(part => not walls.any(shape => overlap(shape, part.quad)))
     expect picture.contains(polygon(tile).text()) == is_clear
   }
+}
+
+test "a house is kept if the wall only grazes its path once the picture is rounded" {
+  expect picture_of(72).text().contains("3.640,8.062 3.899,8.082 3.577,7.428 3.363,7.435")
 }
