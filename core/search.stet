@@ -133,6 +133,9 @@ fn Grid.spread(edit self, area: Area, start: CellId, max_cells: Size) -> List<Ce
 
   proof if area is :window(window) and @starts_in(window, start) {
     windows.search_misses_no_spot(@view(window), reached, start, window.corners()[0])
+    prove every id in reached {
+      if @view(window).shows(id) { found.any(cell => cell.id == id) }
+    }
   }
 
   found
@@ -176,6 +179,7 @@ fn Grid.visit(edit self, area: Area, id: CellId, edit reached: Set<CellId>) -> B
 // Whether a set has all of an earlier one's cells, in the same places.
 spec fn begins_with(reached: Set<CellId>, earlier: Set<CellId>) -> Bool {
   earlier.size <= reached.size
+    and (every each in earlier { reached.has(each) })
     and every at in 0..earlier.size { reached.key_at(at) == earlier.key_at(at) }
 }
 
