@@ -83,8 +83,6 @@ fn Grid.leaves_range(edit self, area: Area, outermost: [Spot]) -> Bool {
   }
 
   while visited < min(reached.size, rim_visits) {
-    invariant @is_like(old self) and every each in reached { @is_searchable(each) }
-
     id = reached.key_at(visited)
     if @visit(area, id, edit reached) and not id.is_in_range() { return true }
     visited += 1
@@ -109,6 +107,8 @@ fn Grid.spread(edit self, area: Area, start: CellId, max_cells: Size) -> List<Ce
   while visited < reached.size {
     invariant @is_like(old self) and every each in reached { @is_searchable(each) }
     invariant 0 <= visited <= reached.size and reached.has(start)
+
+    // The cells found so far are visited ones, and a window has missed none of those.
     invariant @are_true_cells(found) and found.size <= max_cells
     invariant every cell in found { reached.position(cell.id) is some(at) and at < visited }
     invariant if area is :window(window) {
@@ -155,7 +155,6 @@ fn Grid.visit(edit self, area: Area, id: CellId, edit reached: Set<CellId>) -> B
   spots = @spots(mesh.corners(@pairing(), id))
   for index in 0..4 {
     invariant every each in reached { @is_searchable(each) }
-    invariant begins_with(reached, old reached)
     invariant if area is :window(window) {
       every done in 0..index {
         if @view(window).is_near(id.side(done)) {
