@@ -3,6 +3,8 @@
 // A seed and the options decide everything about a grid, so it needn't be saved, and its parts can
 // be asked for in any order. A cell is about one unit across. "Counterclockwise" and the compass
 // assume that y points north.
+//
+// This file has the public types and calls. Their claims' terms are in core/terms.stet.
 
 pub module
 
